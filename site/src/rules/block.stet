@@ -1,0 +1,91 @@
+// A block is a piece that holds together, and is the only thing that can be mailed.
+import json { Json }
+import ./stamp { Placed }
+
+pub type Block { pub readonly stamps: List<Placed> }
+  claim @stamps.size > 0
+  claim is_chain(@stamps)
+
+pub Block is Json
+
+// Each stamp after the first shares an edge with one that comes before it.
+fn is_chain(stamps: [Placed]) -> Bool {
+  every i in 1..stamps.size { touches_any(stamps[i], stamps[..i]) }
+}
+
+fn touches_any(placed: Placed, others: [Placed]) -> Bool {
+  others.any(other => placed.spot.touches(other.spot))
+}
+
+// Returns none unless the stamps are all in one piece.
+pub fn Block.of(stamps: [Placed]) -> Block? {
+  claim if result is some(block) { is_permutation(block.stamps, stamps) }
+  claim if result is none { stamps.is_empty() or falls_apart(stamps) }
+
+  if stamps.is_empty() { return none }
+  (joined, loose) = gather(stamps)
+  if loose.is_empty() { Block { stamps: joined } } else { none }
+}
+
+// Separates the stamps that can be reached from the last one from those that can't.
+fn gather(stamps: [Placed]) -> (List<Placed>, List<Placed>) {
+  require stamps.size > 0
+  claim result.0.size > 0 and is_chain(result.0)
+  claim is_permutation(result.0 + result.1, stamps)
+  claim every placed in result.1 { not touches_any(placed, result.0) }
+
+  var loose = stamps.list()
+  var joined: List<Placed> = [loose.remove(loose.size - 1)]
+  while loose.find_where(placed => touches_any(placed, joined)) is some(next) {
+    invariant joined.size > 0 and is_chain(joined)
+    invariant is_permutation(joined + loose, stamps)
+
+    joined.push(loose.remove(next))
+  }
+
+  (joined, loose)
+}
+
+// The stamps can be dealt into two heaps, with no edge shared between one heap and the other.
+pub spec fn falls_apart(stamps: [Placed]) -> Bool {
+  any one: List<Placed> {
+    any other: List<Placed> {
+      one.size > 0
+        and other.size > 0
+        and is_permutation(one + other, stamps)
+        and every placed in other { not touches_any(placed, one) }
+    }
+  }
+}
+
+// No edge is shared between a stamp that's in `part` and one that isn't.
+spec fn is_loose(part: [Placed], block: Block) -> Bool {
+  every a in block.stamps {
+    every b in block.stamps {
+      if a.spot.touches(b.spot) { part.has(a) == part.has(b) }
+    }
+  }
+}
+
+// Whoever picks a block up by its first stamp lifts all of it.
+pub proof fn holds_together(block: Block, lifted: [Placed], index: Int) {
+  require lifted.has(block.stamps[0]) and is_loose(lifted, block)
+  require 0 <= index < block.stamps.size
+  claim every i in 0..=index { lifted.has(block.stamps[i]) }
+  decreases index
+
+  if index > 0 {
+    holds_together(block, lifted, index - 1)
+    prove touches_any(block.stamps[index], block.stamps[..index])
+  }
+}
+
+// In cents.
+pub fn Block.postage(self) -> Int {
+  claim result == @stamps.sum(placed => Int(placed.stamp.value))
+  claim result >= @stamps.size
+
+  var total = 0
+  for placed in @stamps { total += placed.stamp.value }
+  total
+}

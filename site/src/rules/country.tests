@@ -1,0 +1,35 @@
+import ./helpers { country_of, spot }
+
+const spring = """
+  .   F
+    1 ~
+  .   .
+  """
+
+// Its river leaves to the south, with the forest to the west of it.
+const brook = Stamp {
+  serial: 1,
+  value: 2,
+  corners: [:meadow, :meadow, :meadow, :forest],
+  sides: [:blank, :blank, :river, :blank],
+}
+
+test "a stamp is turned until it continues the picture" {
+  land = country_of(spring)
+  expect land.turns_to_fit(brook, spot(1, 0)) == 1
+  expect land.turns_to_fit(brook, spot(0, 1)) == 0
+}
+
+test "a stamp doesn't stick on another, at a corner, out at sea or the wrong way round" {
+  var land = country_of(spring)
+  (x, y) = each((0, 0), (1, 1), (5, 5), (1, 0))
+  expect not land.stick(Placed { spot: spot(x, y), stamp: brook })
+  expect land == country_of(spring)
+}
+
+test "once everything is torn off, a new country can start anywhere" {
+  var land = country_of(spring)
+  expect land.shore() == [spot(1, 0), spot(0, 1)]
+  land.tear_off([spot(0, 0)])
+  expect land.stick(Placed { spot: spot(5, 5), stamp: brook })
+}
