@@ -13,6 +13,10 @@ pub data Spot is Json { x: Column, y: Row }
 // A crossing has the coordinates of the spot to its southeast.
 pub data Crossing { x: Int, y: Int }
 
+pub fn Crossing.steps_to(self, other: Crossing) -> Int {
+  (@x - other.x).abs() + (@y - other.y).abs()
+}
+
 // Sides and corners are both listed clockwise, and each side starts at the corner in the same
 // place.
 pub table Side | dx: Int | dy: Int {

@@ -1,0 +1,112 @@
+// The things that a collector can ask of a block. This file knows nothing of the country, so a wish
+// can only be judged on what lies inside the tear.
+import ./block { Block }
+import ./grid { Side, Spot }
+import ./stamp { Landmark, Placed, Terrain, Way }
+import ./survey { Patch, patches, routes }
+
+pub type Wish =
+  | shows(Terrain, stamps: Int)
+  | whole(Terrain)
+  | vast(Terrain, stamps: Int)
+  | several(Terrain, count: Int)
+  | beside(Landmark, Terrain)
+  | runs(Way, stamps: Int)
+  | sights(Landmark, count: Int)
+  | line_with(stations: Int)
+  | no_terrain(Terrain)
+  | no_way(Way)
+  | at_most(stamps: Int)
+  | strip(stamps: Int)
+  | ring
+  | face_values(count: Int)
+
+// A wish that's simply met or not has a `need` of 1.
+pub data Progress { have: Int, need: Int }
+
+pub fn Wish.is_met(self, block: Block) -> Bool {
+  progress = @progress(block)
+  progress.have >= progress.need
+}
+
+pub fn Wish.progress(self, block: Block) -> Progress {
+  stamps = block.stamps
+  (have, need) = match self {
+    :shows(terrain, size) => (stamps.count(placed => placed.stamp.corners.has(terrain)), size)
+    :whole(terrain) => (whole_patches(stamps, terrain).size, 1)
+    :vast(terrain, size) => (most(whole_patches(stamps, terrain), patch => patch.stamps.size), size)
+    :several(terrain, count) => (whole_patches(stamps, terrain).size, count)
+    :beside(landmark, terrain) => yes_or_no(stands_beside(stamps, landmark, terrain))
+    :runs(way, size) => (most(routes(stamps, way), route => route.size), size)
+    :sights(landmark, count) => (spots_with(stamps, landmark).size, count)
+    :line_with(count) =>
+      (most(routes(stamps, :railway), line => spots_with(line, :station).size), count)
+    :no_terrain(terrain) => yes_or_no(not stamps.any(placed => placed.stamp.corners.has(terrain)))
+    :no_way(way) => yes_or_no(not stamps.any(placed => placed.stamp.sides.has(way)))
+    :at_most(size) => yes_or_no(stamps.size <= size)
+    :strip(size) => (if is_straight(stamps) { Int(stamps.size) } else { 0 }, size)
+    :ring => yes_or_no(count_holes(stamps.map(placed => placed.spot)) > 0)
+    :face_values(count) => (Set.of(stamps.map(placed => placed.stamp.value)).size, count)
+  }
+
+  Progress { have, need }
+}
+
+fn yes_or_no(is_so: Bool) -> (Int, Int) {
+  (if is_so { 1 } else { 0 }, 1)
+}
+
+fn most<T>(items: [T], measure: fn(T) -> Int) -> Int { items.map(measure).max() else 0 }
+
+fn whole_patches(stamps: [Placed], terrain: Terrain) -> List<Patch> {
+  patches(stamps, terrain).filter(patch => patch.is_whole)
+}
+
+fn spots_with(stamps: [Placed], landmark: Landmark) -> List<Spot> {
+  stamps.filter(placed => placed.stamp.landmark == landmark).map(placed => placed.spot)
+}
+
+fn stands_beside(stamps: [Placed], landmark: Landmark, terrain: Terrain) -> Bool {
+  spots = spots_with(stamps, landmark)
+  whole_patches(stamps, terrain).any(patch => spots.any(spot => patch.is_beside(spot)))
+}
+
+fn is_straight(stamps: [Placed]) -> Bool {
+  stamps.all(placed => placed.spot.x == stamps[0].spot.x)
+    or stamps.all(placed => placed.spot.y == stamps[0].spot.y)
+}
+
+// By Euler's formula, each shared edge beyond those that hold a block together closes a loop. Every
+// loop that isn't just a square of four stamps goes round a hole.
+fn count_holes(spots: [Spot]) -> Int {
+  shared_edges =
+    spots.count(spot => has_at(spots, spot, 1, 0)) + spots.count(spot => has_at(spots, spot, 0, 1))
+  squares = spots.count(
+    spot => has_at(spots, spot, 1, 0) and has_at(spots, spot, 0, 1) and has_at(spots, spot, 1, 1)
+  )
+  shared_edges - (spots.size - 1) - squares
+}
+
+fn has_at(spots: [Spot], from: Spot, dx: Int, dy: Int) -> Bool {
+  Spot.at(from.x + dx, from.y + dy) is some(spot) and spots.has(spot)
+}
+
+pub fn Wish.describe(self) -> Text {
+  match self {
+    :shows(terrain, size) => "{size} stamps that show some {terrain.name}"
+    :whole(terrain) => "A whole {terrain.name}"
+    :vast(terrain, size) => "A whole {terrain.name} across {size} stamps"
+    :several(terrain, count) => "{count} whole {terrain.name}s"
+    :beside(landmark, terrain) => "A {landmark.name} beside the whole {terrain.name}"
+    :runs(way, size) => "One {way.name} through {size} stamps"
+    :sights(landmark, 1) => "A {landmark.name}"
+    :sights(landmark, count) => "{count} {landmark.plural}"
+    :line_with(count) => "{count} stations on one railway"
+    :no_terrain(terrain) => "No {terrain.name}"
+    :no_way(way) => "No {way.name}"
+    :at_most(size) => "No more than {size} stamps"
+    :strip(size) => "A straight strip of {size} or more"
+    :ring => "A ring of stamps around a hole"
+    :face_values(count) => "{count} different face values"
+  }
+}

@@ -1,0 +1,71 @@
+import ./sketch { sketch }
+
+// Stamps 0 to 3 are the top row, 4 to 7 the middle one and 8 to 11 the bottom one.
+const valley = """
+  .   .   . # .   F
+    1   2   3s  4y
+  .   L   . # .   F
+    1v  1   2   2
+  .   .   . # .   .
+  ~ 1 ~ 1   5 # 1s
+  .   .   .   T   T
+  """
+
+fn piece(drawing: Str, serials: [Int]) -> Block {
+  stamps = sketch(drawing).filter(placed => serials.has(placed.stamp.serial))
+  Block.of(stamps) else panic("those stamps aren't in one piece")
+}
+
+fn all_of(drawing: Str) -> Block { Block.of(sketch(drawing)) else panic("that isn't one piece") }
+
+test "each wish is met by one piece of the valley, and not by a piece that's nearly the same" {
+  cases: List<(Wish, List<Int>, List<Int>)> = [
+    (:shows(:forest, 2), [3, 7], [2, 3]),
+    (:whole(:lake), [0, 1, 4, 5], [0, 1, 4]),
+    (:beside(:station, :lake), [0, 1, 4, 5, 2], [0, 1, 5, 2]),
+    (:beside(:station, :lake), [0, 1, 4, 5, 2], [0, 1, 4, 5, 6, 10, 11]),
+    (:beside(:sailboat, :lake), [0, 1, 4, 5], [4]),
+    (:runs(:river, 2), [8, 9], [9, 10]),
+    (:runs(:railway, 3), [2, 6, 10], [2, 3, 7, 11, 10]),
+    (:sights(:station, 2), [2, 3, 7, 11], [2, 3, 7]),
+    (:line_with(2), [2, 6, 10, 11], [2, 3, 7, 11]),
+    (:no_terrain(:town), [8, 9], [9, 10]),
+    (:no_way(:river), [4, 5], [4, 8]),
+    (:at_most(2), [0, 1], [0, 1, 2]),
+    (:strip(3), [0, 4, 8], [0, 4, 8, 9]),
+    (:strip(3), [0, 1, 2, 3], [0, 1]),
+    (:ring, [0, 1, 2, 4, 6, 8, 9, 10], [0, 1, 2, 4, 5, 6, 8, 9, 10]),
+    (:ring, [0, 1, 2, 3, 4, 6, 7, 8, 9, 10], [0, 1, 2, 4, 6, 8, 9]),
+    (:face_values(3), [0, 1, 2], [0, 1, 5, 6]),
+  ]
+  (wish, enough, too_little) = cases[each(0..cases.size)]
+  expect wish.is_met(piece(valley, enough))
+  expect not wish.is_met(piece(valley, too_little))
+}
+
+test "a forest that runs into the sea isn't whole" {
+  expect not Wish.whole(:forest).is_met(all_of(valley))
+}
+
+test "lakes join along a side, but not across a diagonal" {
+  lakes = all_of("""
+    .   .   .   .   .
+      1   1   1   1
+    .   L   L   .   .
+      1   1   1   1
+    .   .   .   L   .
+      1   1   1   1
+    .   .   .   .   .
+    """)
+  expect Wish.several(:lake, 3).progress(lakes) == Progress { have: 2, need: 3 }
+  expect Wish.vast(:lake, 6).progress(lakes) == Progress { have: 6, need: 6 }
+}
+
+test "rivers that run side by side aren't one river" {
+  rivers = all_of("""
+    . ~ . ~ .
+      1   1
+    . ~ . ~ .
+    """)
+  expect Wish.runs(:river, 2).progress(rivers).have == 1
+}
