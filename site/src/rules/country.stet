@@ -16,24 +16,38 @@ pub fn Country.new() -> Country { Country { stamps: [] } }
 
 pub fn Country.has(self, spot: Spot) -> Bool { @stamps.any(placed => placed.spot == spot) }
 
-// A stamp needs a neighbor to stick to, unless the whole country has been mailed away.
 pub fn Country.is_shore(self, spot: Spot) -> Bool {
-  @stamps.is_empty() or (not @has(spot) and @stamps.any(placed => placed.spot.touches(spot)))
+  not @has(spot) and @stamps.any(placed => placed.spot.touches(spot))
 }
 
 pub fn Country.shore(self) -> List<Spot> { all_spots.filter(spot => @is_shore(spot)) }
 
-pub fn Country.accepts(self, placed: Placed) -> Bool {
-  @is_shore(placed.spot) and @stamps.all(other => agree(placed, other))
+pub fn Country.is_continued_by(self, placed: Placed) -> Bool {
+  @stamps.all(other => agree(placed, other))
 }
 
-// The fewest quarter turns that make the stamp fit this spot, if any do.
+// The fewest quarter turns after which the stamp continues the picture at this spot, if any do.
 pub fn Country.turns_to_fit(self, stamp: Stamp, spot: Spot) -> Int? {
   for turns in 0..4 {
-    if @accepts(Placed { spot, stamp: stamp.turned(turns) }) { return turns }
+    if @is_continued_by(Placed { spot, stamp: stamp.turned(turns) }) { return turns }
   }
 
   none
+}
+
+// A stray fits nowhere along the shore. No stamp may be thrown away, so it can start an island.
+pub fn Country.is_stray(self, stamp: Stamp) -> Bool {
+  @shore().all(spot => @turns_to_fit(stamp, spot) is none)
+}
+
+pub fn Country.accepts(self, placed: Placed) -> Bool {
+  @is_continued_by(placed) and (@is_shore(placed.spot) or @is_stray(placed.stamp))
+}
+
+// Every spot that accepts the stamp, once it's turned the right way.
+pub fn Country.spots_for(self, stamp: Stamp) -> List<Spot> {
+  candidates = if @is_stray(stamp) { all_spots } else { @shore() }
+  candidates.filter(spot => @turns_to_fit(stamp, spot) is not none)
 }
 
 // Returns false, and changes nothing, if the stamp doesn't fit.

@@ -33,3 +33,17 @@ test "once everything is torn off, a new country can start anywhere" {
   land.tear_off([spot(0, 0)])
   expect land.stick(Placed { spot: spot(5, 5), stamp: brook })
 }
+
+test "a stamp that fits no shore can start an island" {
+  land = country_of(spring)
+  open_water = Stamp { ..brook, corners: [:lake; 4], sides: [:blank; 4] }
+  expect land.accepts(Placed { spot: spot(2, 0), stamp: open_water })
+  expect not land.accepts(Placed { spot: spot(1, 1), stamp: open_water })
+}
+
+test "the spots on offer are just those that accept the stamp" (stamp: Stamp) {
+  land = country_of(spring)
+  expect land.spots_for(stamp) == all_spots.filter(at => {
+    [0, 1, 2, 3].any(turns => land.accepts(Placed { spot: at, stamp: stamp.turned(turns) }))
+  })
+}
