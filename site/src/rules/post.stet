@@ -9,7 +9,7 @@ import ./wish { Wish }
 pub type Address = home | collector(LetterNumber)
 pub Address is Json
 
-pub type Refusal = nothing_torn | in_pieces | wish_unmet | short_by(Int)
+pub type Refusal = not_asked | nothing_torn | in_pieces | wish_unmet | short_by(Int)
 
 pub const postage_home = 1
 
@@ -45,6 +45,7 @@ pub fn wrap(torn: [Placed], to: Address) -> Parcel fails Refusal {
       and block.postage() >= to.postage()
       and every wish in to.wishes() { wish.is_met(block) })
   claim if succeeds { is_permutation(result.block.stamps, torn) }
+  claim if succeeds { torn.sum(placed => Int(placed.stamp.value)) >= to.postage() }
   claim if succeeds { result.to == to and result.due == to.postage() }
 
   if torn.is_empty() { fail Refusal.nothing_torn }

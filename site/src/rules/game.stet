@@ -1,0 +1,176 @@
+// A whole game. A stamp is issued to the tray, is stuck into the country, and may then be mailed
+// into the album. Nothing else ever happens to one.
+import json { Json }
+import random
+import ./collectors { LetterNumber, letter_count, letters }
+import ./country { Country }
+import ./grid { Spot }
+import ./opening
+import ./post { Address, Parcel, Refusal, wrap }
+import ./printer
+import ./stamp { Placed, Stamp }
+
+pub const tray_size = 5
+const desk_size = 3
+
+pub type Slot = Int where 0 <= it < tray_size
+
+pub type Game {
+  seed: u32,
+  pub readonly issued: Size,
+  pub readonly tray: List<Stamp>,
+  pub readonly country: Country,
+  pub readonly album: List<Parcel>,
+}
+  claim @tray.size == tray_size
+  // Every stamp that was ever issued is in exactly one place, and there are no others.
+  claim every serial in 0..@issued { copies(serial, @tray, @country, @album) == 1 }
+  claim @issued
+    == @tray.size + @country.stamps.size + @album.sum(parcel => Int(parcel.block.stamps.size))
+  claim every stamp in @tray { stamp.serial < @issued }
+  claim every placed in @country.stamps { placed.stamp.serial < @issued }
+  claim every parcel in @album {
+    every placed in parcel.block.stamps { placed.stamp.serial < @issued }
+  }
+
+pub Game is Json
+
+spec fn copies(serial: Int, tray: [Stamp], land: Country, album: [Parcel]) -> Int {
+  tray.count(it => it.serial == serial)
+    + copies_among(serial, land.stamps)
+    + album.sum(parcel => copies_among(serial, parcel.block.stamps))
+}
+
+spec fn copies_among(serial: Int, stamps: [Placed]) -> Int {
+  stamps.count(placed => placed.stamp.serial == serial)
+}
+
+pub fn Game.new(seed: u32) -> Game {
+  var land = Country(), tray = List<Stamp>(), issued: Size = 0
+  for placed in opening.island {
+    invariant issued == land.stamps.size
+    invariant every serial: Int {
+      copies_among(serial, land.stamps) == if 0 <= serial < issued { 1 } else { 0 }
+    }
+
+    numbered = Placed { ..placed, stamp: Stamp { ..placed.stamp, serial: issued } }
+    if not land.stick(numbered) { panic("the opening island doesn't fit together") }
+    issued += 1
+  }
+
+  for slot in 0..tray_size {
+    invariant tray.size == slot and issued == land.stamps.size + slot
+    invariant every serial: Int {
+      copies(serial, tray, land, []) == if 0 <= serial < issued { 1 } else { 0 }
+    }
+
+    tray.push(Stamp { ..opening.first_tray[slot].stamp, serial: issued })
+    issued += 1
+  }
+
+  Game { seed, issued, tray, country: land, album: [] }
+}
+
+// Sticks down a stamp from the tray, and issues another. Returns false if it doesn't fit.
+pub fn Game.stick(edit self, slot: Slot, turns: Int, spot: Spot) -> Bool {
+  spec stuck = Placed { spot, stamp: (old @tray)[slot].turned(turns) }
+  claim result == (old @country).accepts(stuck)
+  claim if result { @country.stamps == old @country.stamps + [stuck] } else { self == old self }
+  claim @album == old @album
+
+  proof next_serial_is_new(self)
+  prove stuck.stamp.serial == @tray[slot].serial
+  wishes = @desk().flat_map(number => letters[number].wishes + [letters[number].postscript])
+  if not @country.stick(Placed { spot, stamp: @tray[slot].turned(turns) }) { return false }
+  var rng = random.stream(@seed, @issued)
+  @tray[slot] = printer.design(@issued, @country, wishes, edit rng)
+  @issued += 1
+  true
+}
+
+proof fn next_serial_is_new(game: Game) {
+  claim copies(game.issued, game.tray, game.country, game.album) == 0
+
+  prove every parcel in game.album { copies_among(game.issued, parcel.block.stamps) == 0 }
+}
+
+// The parcel that this tear would make, without mailing it.
+pub fn Game.weigh(self, tear: [Spot], to: Address) -> Parcel fails Refusal {
+  wrap(@country.inside(tear), to)
+}
+
+pub fn Game.mail(edit self, tear: [Spot], to: Address) fails Refusal {
+  // The verdict and the stars come from what's inside the tear, and from no other stamp.
+  spec inside = old @country.stamps.filter(placed => tear.has(placed.spot))
+  claim succeeds == (old @is_open(to) and wrap(inside, to) returns _)
+  claim if succeeds { @album == old @album + [wrap(inside, to)] }
+  claim if succeeds {
+    @country.stamps == old @country.stamps.filter(placed => not tear.has(placed.spot))
+  }
+
+  claim if succeeds {
+    inside.sum(placed => Int(placed.stamp.value)) >= to.postage()
+  }
+
+  claim if fails { identical(self, old self) } else { @tray == old @tray }
+
+  if not @is_open(to) { fail Refusal.not_asked }
+  parcel = @weigh(tear, to)
+  prove every serial in 0..@issued {
+    copies_among(serial, @country.stamps)
+      == copies_among(serial, @country.outside(tear)) + copies_among(serial, parcel.block.stamps)
+  } by {
+    tearing_keeps(serial, @country, tear, parcel.block.stamps)
+  }
+
+  @country.tear_off(tear)
+  @album.push(parcel)
+}
+
+proof fn tearing_keeps(serial: Int, land: Country, tear: [Spot], torn: [Placed]) {
+  require is_permutation(torn, land.inside(tear))
+  claim copies_among(serial, land.stamps)
+    == copies_among(serial, land.outside(tear)) + copies_among(serial, torn)
+}
+
+fn Game.is_open(self, to: Address) -> Bool {
+  match to {
+    :home => true
+    :collector(number) => @desk().has(number)
+  }
+}
+
+const letter_numbers: List<LetterNumber> =
+  List.filled_by(letter_count, number => LetterNumber(number))
+
+// The letters that can be answered now. Once all have been, those short of stars come round again,
+// starting with whoever has waited longest.
+pub fn Game.desk(self) -> List<LetterNumber> {
+  var waiting = @unanswered()
+  if waiting.is_empty() {
+    waiting = letter_numbers.filter(number => @stars_from(number) < 3)
+    waiting.sort_by(
+      number => @album.find_last_where(parcel => parcel.to == :collector(number)) else 0
+    )
+  }
+
+  waiting.first_items(desk_size).list()
+}
+
+pub fn Game.unanswered(self) -> List<LetterNumber> {
+  letter_numbers.filter(number => @stars_from(number) == 0)
+}
+
+// Only a collector's best scene counts.
+pub fn Game.stars_from(self, number: LetterNumber) -> Int {
+  @album.map(parcel => if parcel.to == :collector(number) { parcel.stars() } else { 0 }).max()
+    else 0
+}
+
+pub fn Game.stars(self) -> Int { letter_numbers.sum(number => @stars_from(number)) }
+
+pub fn Game.stamps_mailed(self) -> Int {
+  claim @issued == @tray.size + @country.stamps.size + result
+
+  @album.sum(parcel => Int(parcel.block.stamps.size))
+}
