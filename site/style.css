@@ -5,10 +5,13 @@
 :root {
   --sea: #215e6e;
   --sand: #dfc48c;
+  --paper: #fbf5e6;
+  --gold: #f2c14e;
+  --stock-card: #1d2326;
   --font-figures: "Times New Roman", "Liberation Serif", serif;
 }
 
-.app { display: grid; height: 100dvh; }
+.app { display: grid; grid-template-rows: 1fr auto; height: 100dvh; }
 
 /* Hiding the sprites with `display` would turn off their clip path and pattern. */
 .sprites { position: absolute; width: 0; height: 0; }

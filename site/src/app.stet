@@ -1,10 +1,11 @@
-import ./rules/opening
 import ./views/map { CountryMap }
 import ./views/sprites { Sprites }
+import ./views/tray { Tray }
 
 view Page() {
-  <main class="app">
+  <main class="app light">
     <Sprites/>
-    <CountryMap stamps={opening.island}/>
+    <CountryMap/>
+    <Tray/>
   </main>
 }

@@ -82,26 +82,4 @@ fn beach(spot: Spot, side: Side) -> Text {
   "M{from.svg()}C{first.svg()} {second.svg()} {to.svg()}"
 }
 
-pub data Frame { corner: Point, size: Point }
-
-// The smallest frame around the spots, with some room on every side.
-pub fn Frame.around(spots: [Spot], room: F64) -> Frame {
-  var low = top_left(spots[0]), high = top_left(spots[0])
-  for point in spots.map(top_left) {
-    low = Point(min(low.x, point.x), min(low.y, point.y))
-    high = Point(max(high.x, point.x), max(high.y, point.y))
-  }
-
-  extra = stamp_size + 2.0 * room
-  Frame {
-    corner: Point(low.x - room, low.y - room),
-    size: Point(high.x - low.x + extra, high.y - low.y + extra),
-  }
-}
-
-pub fn Frame.view_box(self) -> Text { "{@corner.svg()} {@size.svg()}" }
-
-const domino = [Spot { x: 1, y: 2 }, Spot { x: 2, y: 2 }]
-
-expect open_sides(domino).size == 6
-expect Frame.around(domino, 10.0).view_box() == "90.0 190.0 220.0 120.0"
+expect open_sides([Spot { x: 1, y: 2 }, Spot { x: 2, y: 2 }]).size == 6

@@ -13,6 +13,10 @@ pub fn Point.of(crossing: Crossing) -> Point {
 
 pub fn top_left(spot: Spot) -> Point { Point.of(spot.crossing(:northwest)) }
 
+pub fn Point.spot(self) -> Spot? {
+  Spot.at(try (@x / stamp_size).floor().to_int(), try (@y / stamp_size).floor().to_int())
+}
+
 pub fn Point.plus(self, other: Point) -> Point { Point(@x + other.x, @y + other.y) }
 pub fn Point.times(self, factor: F64) -> Point { Point(@x * factor, @y * factor) }
 

@@ -1,4 +1,3 @@
-import ./grid { Spot }
 import ./sketch { sketch }
 
 test "a ring is a block, and its postage is the sum of its stamps" {

@@ -11,3 +11,13 @@
 .band-7 { stroke: #e2f2e8; stroke-width: 37; }
 .band-8 { stroke: var(--sand); stroke-width: 32; fill: var(--sand); }
 .sand { fill: var(--sand); }
+
+.land { will-change: transform; }
+.chart-edge { fill: none; stroke: #ffffff38; stroke-width: 3; stroke-dasharray: 25; }
+
+#map { touch-action: none; user-select: none; cursor: crosshair; outline-offset: -3px; }
+.offer { stroke: #fffcf2; stroke-width: 2.5; stroke-linecap: round; cursor: pointer; }
+.offer rect { fill: #12414e66; stroke-dasharray: 0.1 7; stroke-width: 3.2; }
+.preview, .cursor { pointer-events: none; }
+.cursor { fill: none; stroke-width: 4; }
+#map:focus-visible .cursor { stroke: var(--gold); }

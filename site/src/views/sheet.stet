@@ -1,5 +1,6 @@
 // Draws stamps, alone or joined into a sheet.
-import ../art/outline { Frame, paper_margin }
+import ../art/frame { Frame }
+import ../art/outline { paper_margin }
 import ../art/point { path_through, top_left }
 import ../art/scene { Scene, Track }
 import ../art/scenery { Scenery }
@@ -7,13 +8,13 @@ import ../rules/stamp { Placed, Stamp }
 
 // A picture of some stamps by themselves.
 pub view Specimen(stamps: [Placed], label: Str) {
-  live frame = Frame.around(stamps.map(placed => placed.spot), 3.0)
+  live bounds = Frame.around(stamps.map(placed => placed.spot), 3.0)
 
   <svg
     class="specimen"
-    viewBox={@frame.view_box()}
-    width={@frame.size.x}
-    height={@frame.size.y}
+    viewBox={@bounds.view_box()}
+    width={@bounds.size.x}
+    height={@bounds.size.y}
     role="img"
     aria-label={label}
   >

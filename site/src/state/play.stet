@@ -1,0 +1,37 @@
+// The game that's being played, which is saved after every move.
+import storage
+import extra/undo
+import ../rules/game { Game, Slot }
+import ../rules/grid { Spot }
+import ./hand
+
+var first_game = new_game()
+var history = undo.History<Game>.new(max_steps: 50)
+
+live saved = storage.slot("game", @first_game, on.outside_change: forget_this_tab())
+
+pub live current = @saved.value
+pub live spots = @current.country.stamps.map(placed => placed.spot)
+pub live can_undo = @history.can_undo()
+
+fn new_game() -> Game { Game(u32(Random.below(1 << 32))) }
+
+// Another tab has moved, so Undo here would erase its work.
+fn forget_this_tab() {
+  @history.clear()
+  let_go()
+}
+
+pub fn let_go() { hand.put_back() }
+
+pub fn stick(slot: Slot, turns: Int, spot: Spot) {
+  before = copy @current
+  if @saved.change(it => it.stick(slot, turns, spot)) { @history.record(before) }
+  let_go()
+}
+
+pub fn take_back() {
+  var earlier = copy @current
+  if @history.undo(edit earlier) { @saved.set(earlier) }
+  let_go()
+}

@@ -1,0 +1,32 @@
+// Steps and readings that the page tests share.
+import test_tabs { BrowserTab, css, open_tab, wait }
+
+pub const map = css("#map")
+
+pub fn pocket(number: Int) -> Text { css(".pocket:nth-of-type({number})") }
+
+pub fn stamps_on_map(tab: BrowserTab) -> Int { tab.count(css(".land .stamp")) }
+
+pub fn whereabouts(tab: BrowserTab) -> Text { tab.texts(css("#whereabouts")).join("") }
+
+// The point is measured in stamps, from the northwest corner of the sea.
+pub fn point_to(tab: BrowserTab, x: F64, y: F64) { tab.point_at(map, x * 100.0, y * 100.0) }
+
+pub fn click_spots(tab: BrowserTab, spots: [(Int, Int)]) {
+  for (x, y) in spots {
+    point_to(tab, F64(x) + 0.5, F64(y) + 0.5)
+    tab.pointer_down()
+    tab.pointer_up()
+  }
+}
+
+pub fn press_all(tab: BrowserTab, keys: Str) {
+  for key in keys.split(' ') { tab.press(key) }
+}
+
+// Finishes the opening lake, by the keyboard.
+pub fn launch_sailboat(tab: BrowserTab) {
+  tab.click(pocket(1))
+  tab.focus(map)
+  press_all(tab, "right right right down down down enter")
+}
