@@ -1,0 +1,78 @@
+// A tear is traced from crossing to crossing along the perforations, until a piece comes loose.
+import ../art/point { Point, encloses, top_left }
+import ./grid { Crossing, Side, Spot }
+import ./survey { clusters }
+
+pub type Tear { pub readonly trail: List<Crossing> = [], pub readonly piece: List<Spot> = [] }
+  // A tear never cuts across a stamp.
+  claim every i in 1..@trail.size { @trail[i - 1].steps_to(@trail[i]) == 1 }
+
+pub fn Tear.new() -> Tear { Tear {} }
+
+// Tears on as far as the target. Going back the same way mends the tear.
+pub fn Tear.trace(edit self, target: Crossing, land: [Spot]) {
+  claim @trail.last() == target
+
+  while @trail.last() != target { @step_toward(target) }
+  @piece = freed_by(@trail, land)
+}
+
+fn Tear.step_toward(edit self, target: Crossing) {
+  end = @trail.last() else return @trail.push(target)
+  (dx, dy) = (target.x - end.x, target.y - end.y)
+  next = if dx.abs() > dy.abs() {
+    Crossing { ..end, x: end.x + if dx > 0 { 1 } else { -1 } }
+  } else {
+    Crossing { ..end, y: end.y + if dy > 0 { 1 } else { -1 } }
+  }
+
+  if @trail.get(@trail.size - 2) == next { _ = @trail.pop() } else { @trail.push(next) }
+}
+
+// Adds one stamp to the piece, or takes it out. The trail no longer describes the piece after that.
+pub fn Tear.toggle(edit self, spot: Spot) {
+  @trail.clear()
+  if @piece.has(spot) { @piece.retain(other => other != spot) } else { @piece.push(spot) }
+}
+
+// Takes the rest of the island in place of the piece.
+pub fn Tear.swap_sides(edit self, land: [Spot]) { @piece = @other_side(land) }
+
+pub fn Tear.other_side(self, land: [Spot]) -> List<Spot> {
+  islands = clusters(land, (a, b) => a.touches(b))
+  torn = islands.filter(island => island.any(spot => @piece.has(spot)))
+  torn.flatten().filter(spot => not @piece.has(spot))
+}
+
+// A loop frees what's inside it. A tear from coast to coast frees the side that it curls around, or
+// the smaller side if it's straight.
+fn freed_by(trail: [Crossing], land: [Spot]) -> List<Spot> {
+  looped = within(longest_loop(trail), land)
+  if not looped.is_empty() { return looped }
+  parts = clusters(land, (a, b) => a.touches(b) and not runs_between(trail, a, b))
+  loose =
+    parts.filter(part => land.any(spot => not part.has(spot) and part.any(it => it.touches(spot))))
+  loose.max_by(part => (within(trail, part).size * 100 / part.size, -part.size)) else []
+}
+
+fn longest_loop(trail: [Crossing]) -> [Crossing] {
+  var start = 0, end = 0
+  for i, crossing in trail {
+    if trail.find_last(crossing) is some(again) and again - i > end - start {
+      (start, end) = (i, again)
+    }
+  }
+
+  trail[start..end]
+}
+
+fn within(outline: [Crossing], spots: [Spot]) -> List<Spot> {
+  corners = outline.map(crossing => Point.of(crossing))
+  spots.filter(spot => encloses(corners, top_left(spot).plus(Point(50.0, 50.0))))
+}
+
+fn runs_between(trail: [Crossing], a: Spot, b: Spot) -> Bool {
+  side = Side.all.first_where(it => a.beyond(it) == b) else return false
+  ends = [a.crossing(side.start()), a.crossing(side.end())]
+  any i in 1..trail.size { ends.has(trail[i - 1]) and ends.has(trail[i]) }
+}

@@ -1,0 +1,50 @@
+import ./grid { all_spots }
+import ./helpers { spot }
+
+// Three stamps by three, and an islet that no tear here goes near.
+const land = all_spots.filter(it => (it.x < 3 and it.y < 3) or (it.x == 8 and it.y == 8))
+
+fn traced(stops: [(Int, Int)]) -> Tear {
+  var tear = Tear()
+  for (x, y) in stops { tear.trace(Crossing { x, y }, land) }
+  tear
+}
+
+fn piece_of(tear: Tear) -> List<(Int, Int)> {
+  tear.piece.map(it => (Int(it.x), Int(it.y))).sorted()
+}
+
+test "a straight tear frees the smaller side, which can be swapped for the other" {
+  var tear = traced([(2, 0), (2, 3)])
+  expect piece_of(tear) == [(2, 0), (2, 1), (2, 2)]
+  tear.swap_sides(land)
+  expect piece_of(tear) == [(0, 0), (0, 1), (0, 2), (1, 0), (1, 1), (1, 2)]
+}
+
+test "a curled tear frees what it curls around, even if that's the larger side" {
+  expect traced([(0, 0), (2, 0), (2, 3), (0, 3)]).piece.size == 6
+}
+
+test "a loop frees its inside, even if it overshoots" {
+  expect piece_of(traced([(1, 1), (2, 1), (2, 2), (1, 2), (1, 0)])) == [(1, 1)]
+}
+
+test "nothing comes loose from a tear that stops short, follows the coast or is taken back" {
+  expect traced([(1, 0), (1, 2)]).piece.is_empty()
+  expect traced([(0, 0), (3, 0), (3, 3)]).piece.is_empty()
+  expect traced([(1, 0), (1, 3), (1, 2)]) == traced([(1, 0), (1, 2)])
+}
+
+test "stamps can be added to a traced piece, and taken out" {
+  var tear = traced([(2, 0), (2, 3)])
+  tear.toggle(spot(2, 0))
+  tear.toggle(spot(1, 1))
+  expect piece_of(tear) == [(1, 1), (2, 1), (2, 2)]
+}
+
+test "a loop around any rectangle frees just the land in it" (a: Spot, b: Spot) {
+  (left, right) = (min(a.x, b.x), max(a.x, b.x) + 1)
+  (top, bottom) = (min(a.y, b.y), max(a.y, b.y) + 1)
+  tear = traced([(left, top), (right, top), (right, bottom), (left, bottom), (left, top)])
+  expect tear.piece == land.filter(it => left <= it.x < right and top <= it.y < bottom)
+}
