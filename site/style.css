@@ -6,6 +6,8 @@
   --sea: #215e6e;
   --sand: #dfc48c;
   --paper: #fbf5e6;
+  --red: #a8322a;
+  --font-heading: "Iowan Old Style", "Palatino Linotype", Palatino, Georgia, "Liberation Serif", serif;
   --gold: #f2c14e;
   --stock-card: #1d2326;
   --font-figures: "Times New Roman", "Liberation Serif", serif;

@@ -1,4 +1,5 @@
 import ./views/map { CountryMap }
+import ./views/scales { Scales }
 import ./views/sprites { Sprites }
 import ./views/tray { Tray }
 
@@ -6,6 +7,7 @@ view Page() {
   <main class="app light">
     <Sprites/>
     <CountryMap/>
+    <Scales/>
     <Tray/>
   </main>
 }

@@ -30,3 +30,21 @@ pub fn launch_sailboat(tab: BrowserTab) {
   tab.focus(map)
   press_all(tab, "right right right down down down enter")
 }
+
+pub fn scales(tab: BrowserTab) -> Text { tab.texts(css("#scales")).join("") }
+
+// Drags through the crossings, a little off each one, as a hand would.
+pub fn trace_through(tab: BrowserTab, crossings: [(Int, Int)]) {
+  for i, (x, y) in crossings {
+    point_to(tab, F64(x) + 0.2, F64(y) - 0.15)
+    if i == 0 { tab.pointer_down() }
+  }
+
+  tab.pointer_up()
+}
+
+// Chooses the three stamps of the opening river, by the keyboard.
+pub fn choose_river(tab: BrowserTab) {
+  tab.focus(map)
+  press_all(tab, "down down enter right enter down enter")
+}

@@ -1,6 +1,6 @@
 // The outlines of a sheet of stamps: its perforations, its paper margin and its coast.
 import random
-import ../rules/grid { Side, Spot }
+import ../rules/grid { Crossing, Side, Spot }
 import ./point { Point, path_through, stamp_size, top_left }
 
 const margin = 7
@@ -80,6 +80,20 @@ fn beach(spot: Spot, side: Side) -> Text {
   first = from.toward(to, 0.3).plus(seaward.times(34.0 * rng.float() - 10.0))
   second = from.toward(to, 0.7).plus(seaward.times(34.0 * rng.float() - 10.0))
   "M{from.svg()}C{first.svg()} {second.svg()} {to.svg()}"
+}
+
+// A line through the crossings that zigzags, as torn paper does.
+pub fn ragged(trail: [Crossing]) -> Text {
+  var points = List<Point>()
+  for i in 1..trail.size {
+    for tooth in 0..=holes_per_side {
+      jog = if tooth % 2 == 0 { 1.8 } else { -1.8 }
+      along = Point.of(trail[i - 1]).toward(Point.of(trail[i]), F64(tooth) / F64(holes_per_side))
+      points.push(along.plus(Point(jog, jog)))
+    }
+  }
+
+  path_through(points)
 }
 
 expect open_sides([Spot { x: 1, y: 2 }, Spot { x: 2, y: 2 }]).size == 6

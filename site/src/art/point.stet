@@ -1,5 +1,5 @@
 // Plane geometry for the drawings, in units of which a stamp is 100 wide.
-import ../rules/grid { Crossing, Spot }
+import ../rules/grid { Crossing, Spot, columns, rows }
 
 pub const stamp_size = 100.0
 
@@ -15,6 +15,13 @@ pub fn top_left(spot: Spot) -> Point { Point.of(spot.crossing(:northwest)) }
 
 pub fn Point.spot(self) -> Spot? {
   Spot.at(try (@x / stamp_size).floor().to_int(), try (@y / stamp_size).floor().to_int())
+}
+
+pub fn Point.nearest_crossing(self) -> Crossing {
+  Crossing {
+    x: (@x / stamp_size).round().to_int_clamped(0, columns),
+    y: (@y / stamp_size).round().to_int_clamped(0, rows),
+  }
 }
 
 pub fn Point.plus(self, other: Point) -> Point { Point(@x + other.x, @y + other.y) }

@@ -13,7 +13,7 @@ pub live is_stray = @held is some(it) and play.current.country.is_stray(it)
 
 pub fn pick_up(chosen: Slot) {
   if @slot == chosen { return }
-  play.let_go()
+  @turns = 0
   @slot = chosen
 }
 

@@ -3,7 +3,9 @@ import storage
 import extra/undo
 import ../rules/game { Game, Slot }
 import ../rules/grid { Spot }
+import ./gestures
 import ./hand
+import ./tearing
 
 var first_game = new_game()
 var history = undo.History<Game>.new(max_steps: 50)
@@ -22,12 +24,16 @@ fn forget_this_tab() {
   let_go()
 }
 
-pub fn let_go() { hand.put_back() }
+fn let_go() {
+  gestures.interrupt()
+  hand.put_back()
+  tearing.mend()
+}
 
 pub fn stick(slot: Slot, turns: Int, spot: Spot) {
   before = copy @current
   if @saved.change(it => it.stick(slot, turns, spot)) { @history.record(before) }
-  let_go()
+  hand.put_back()
 }
 
 pub fn take_back() {

@@ -21,3 +21,14 @@
 .preview, .cursor { pointer-events: none; }
 .cursor { fill: none; stroke-width: 4; }
 #map:focus-visible .cursor { stroke: var(--gold); }
+
+.trail, .trail-edge, .halo { fill: none; stroke-linecap: round; stroke-linejoin: round; }
+.trail-edge { stroke: #fffcf2; stroke-width: 10; }
+.trail { stroke: #123c48; stroke-width: 4; }
+.trail-end { fill: var(--red); stroke: #fffcf2; stroke-width: 2.5; }
+.left-behind { fill: #123c48; opacity: 0.28; }
+.gap { fill: #123c48; stroke: #123c48aa; stroke-width: 9; stroke-linejoin: round; }
+.halo { stroke: var(--gold); stroke-width: 6; }
+.loose { translate: -3px -5px; animation: lift 0.2s ease-out; }
+
+@keyframes lift { from { translate: 0 0; } }

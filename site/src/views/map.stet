@@ -1,11 +1,12 @@
 // The country, in its sea.
-import ../art/outline { coastline, squares }
-import ../art/point { top_left }
-import ../rules/grid { Spot, columns, rows }
+import ../art/outline { boundary, coastline, ragged, squares }
+import ../art/point { Point, top_left }
+import ../rules/grid { Crossing, Spot, columns, rows }
 import ../state/camera
 import ../state/gestures
 import ../state/hand
 import ../state/play
+import ../state/tearing
 import ./sheet { Sheet }
 import ./words
 
@@ -23,28 +24,49 @@ pub view CountryMap() {
       role="application"
       aria-label="Map. The arrow keys move, and Enter chooses."
       tabindex="0"
-      on.pointermove={gestures.hover(event)}
+      on.pointerdown={gestures.pointer_down(event)}
+      on.pointermove={gestures.pointer_move(event)}
+      on.pointerup={gestures.pointer_up(event)}
+      on.pointercancel={gestures.interrupt()}
       on.pointerleave={gestures.leave()}
-      on.click={
-        gestures.hover(event)
-        gestures.choose()
-      }
       on.keydown.up.prevent={gestures.step(:north)}
       on.keydown.right.prevent={gestures.step(:east)}
       on.keydown.down.prevent={gestures.step(:south)}
       on.keydown.left.prevent={gestures.step(:west)}
-      on.keydown.enter.prevent={gestures.choose()}
-      on.keydown.space.prevent={gestures.choose()}
+      on.keydown.enter.prevent={gestures.choose(gestures.cursor)}
+      on.keydown.space.prevent={gestures.choose(gestures.cursor)}
     >
+      if tearing.current.trail.size > 1 { <Trail trail={tearing.current.trail}/> }
+      if not tearing.stamps.is_empty() { <LoosePiece/> }
       for spot in hand.offers key (spot.x, spot.y) { <Offer spot={spot}/> }
       if gestures.cursor is some(spot) { <Cursor spot={spot}/> }
     </svg>
     <p id="whereabouts" class="sr-only" aria-live="polite">
       if gestures.cursor is some(spot) {
         {words.spot_summary(play.current.country, spot, hand.offers.has(spot))}
+        if tearing.current.piece.has(spot) { ", inside the tear" }
       }
     </p>
   </div>
+}
+
+view Trail(trail: [Crossing]) {
+  <path class="trail-edge" d={ragged(trail)}/>
+  <path class="trail" d={ragged(trail)}/>
+  if tearing.is_unfinished and trail.last() is some(end) {
+    <circle class="trail-end" cx={Point.of(end).x} cy={Point.of(end).y} r="8"/>
+  }
+}
+
+view LoosePiece() {
+  live left_behind = play.spots.filter(spot => not tearing.current.piece.has(spot))
+
+  <path class="left-behind" d={squares(@left_behind)}/>
+  <path class="gap" d={squares(tearing.current.piece)}/>
+  <g class="loose">
+    <path class="halo" d={boundary(tearing.current.piece)}/>
+    <Sheet stamps={tearing.stamps}/>
+  </g>
 }
 
 view Offer(spot: Spot) {

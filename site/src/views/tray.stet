@@ -44,7 +44,7 @@ view TrayStamp(slot: Slot, stamp: Stamp) {
     }
 
     @dragged_to = now
-    gestures.hover(event)
+    gestures.carry(now)
   }
 
   fn end_drag(over: Spot?) {

@@ -1,0 +1,19 @@
+/* The height is fixed, so that the map doesn't move under a tear that's being traced. */
+.scales {
+  display: flex;
+  justify-content: center;
+  align-items: center;
+  gap: 0.15rem 0.5rem;
+  height: 3.25rem;
+  padding: 0 0.75rem;
+  background: var(--paper);
+}
+
+p { margin: 0 0.5rem; font: 1.05rem/1.15 var(--font-heading); text-align: center; }
+strong { font-size: 1.3em; color: var(--red); }
+button { flex: none; }
+
+@media (max-width: 700px) {
+  .scales { flex-wrap: wrap; align-content: center; height: 4.75rem; }
+  p { flex-basis: 100%; margin: 0; font-size: 0.95rem; }
+}

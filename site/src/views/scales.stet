@@ -1,0 +1,46 @@
+// The strip under the map, which adds up the torn piece, or says what to do next.
+import ../state/hand
+import ../state/play
+import ../state/tearing
+
+const most_terms = 12
+
+pub view Scales() {
+  <div class="scales">
+    <p id="scales" role="status">
+      if hand.held is none and tearing.as_block is some(block) {
+        "{block.stamps.size.with_noun("stamp", "stamps")}: "
+        if 1 < block.stamps.size <= most_terms {
+          "{tearing.stamps.map(placed => "{placed.stamp.value}").join(" + ")} = "
+        }
+        <strong>"{block.postage()}¢"</strong>
+      } else {
+        {@advice}
+      }
+    </p>
+    if hand.held is not none {
+      <button class="small" on.click={hand.put_back()}>"Put back"</button>
+    } else if tearing.is_unfinished or not tearing.stamps.is_empty() {
+      if tearing.has_other_side {
+        <button class="small" on.click={tearing.swap_sides()}>"Other side"</button>
+      }
+      <button class="small" on.click={tearing.mend()}>"Mend"</button>
+    }
+  </div>
+}
+
+live advice = if hand.held is not none {
+  if hand.offers.is_empty() {
+    "There's no room for this stamp. Mail a piece to make some."
+  } else if hand.is_stray {
+    "This stamp fits no shore, so it may start an island of its own."
+  } else {
+    "Stick it on any dotted square. It turns itself to fit."
+  }
+} else if not tearing.stamps.is_empty() {
+  "These stamps aren't one piece. They have to be joined along their edges."
+} else if tearing.is_unfinished {
+  "Nothing is loose yet. Carry on from the red dot to a coast, or close the loop."
+} else {
+  "Pick up a stamp to grow the country, or drag along the perforations to tear off a piece."
+}
