@@ -7,13 +7,35 @@
   --sand: #dfc48c;
   --paper: #fbf5e6;
   --red: #a8322a;
-  --font-heading: "Iowan Old Style", "Palatino Linotype", Palatino, Georgia, "Liberation Serif", serif;
+  --blue: #28477a;
+  --faded: #6d6252;
   --gold: #f2c14e;
+  --old-gold: #b57f0c;
   --stock-card: #1d2326;
+  --desk: repeating-linear-gradient(91deg, #0000 0 17px, #0000000d 19px 22px, #0000 24px 43px) #5b3d2a;
+  --airmail: repeating-linear-gradient(
+    135deg, #c0453b 0 12px, var(--paper) 0 22px, #355c9a 0 34px, var(--paper) 0 44px
+  );
+  --font-heading: "Iowan Old Style", "Palatino Linotype", Palatino, "Liberation Serif", serif;
   --font-figures: "Times New Roman", "Liberation Serif", serif;
+  --font-typed: "Courier New", "Liberation Mono", monospace;
+  --radius: 4px;
 }
 
-.app { display: grid; grid-template-rows: 1fr auto; height: 100dvh; }
+.app { display: grid; grid-template: auto minmax(0, 1fr) / minmax(0, 1fr); height: max(100dvh, 32rem); }
+.desk { display: grid; grid-template: minmax(0, 1fr) / minmax(0, 1fr) 25rem; height: 100%; }
+.workspace { display: grid; grid-template: minmax(0, 1fr) auto auto / minmax(0, 1fr); }
 
 /* Hiding the sprites with `display` would turn off their clip path and pattern. */
 .sprites { position: absolute; width: 0; height: 0; }
+
+.toasts { --toasts-inset: 4.25rem auto auto 1rem; }
+
+@media (max-width: 900px) {
+  .app { height: auto; min-height: 100dvh; }
+  .desk { grid-template: max(27rem, 100dvh - 21rem) 1fr / minmax(0, 1fr); }
+}
+
+@media (prefers-reduced-motion: reduce) {
+  * { animation-duration: 0s !important; transition: none !important; }
+}

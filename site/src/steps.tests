@@ -48,3 +48,11 @@ pub fn choose_river(tab: BrowserTab) {
   tab.focus(map)
   press_all(tab, "down down enter right enter down enter")
 }
+
+pub const mail_to_pip = "Mail to Pip Halloran, aged 8"
+
+pub fn mail_and_return(tab: BrowserTab, button: Str) {
+  tab.click(button)
+  wait(1s)
+  tab.click("Back to the country")
+}

@@ -6,7 +6,7 @@ import ./collectors { LetterNumber, letter_count, letters }
 import ./country { Country }
 import ./grid { Spot }
 import ./opening
-import ./post { Address, Parcel, Refusal, wrap }
+import ./post { Address, Parcel, Refusal, most_stars, wrap }
 import ./printer
 import ./stamp { Placed, Stamp }
 
@@ -148,7 +148,7 @@ const letter_numbers: List<LetterNumber> =
 pub fn Game.desk(self) -> List<LetterNumber> {
   var waiting = @unanswered()
   if waiting.is_empty() {
-    waiting = letter_numbers.filter(number => @stars_from(number) < 3)
+    waiting = letter_numbers.filter(number => @stars_from(number) < most_stars)
     waiting.sort_by(
       number => @album.find_last_where(parcel => parcel.to == :collector(number)) else 0
     )

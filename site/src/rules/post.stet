@@ -12,6 +12,7 @@ pub Address is Json
 pub type Refusal = not_asked | nothing_torn | in_pieces | wish_unmet | short_by(Int)
 
 pub const postage_home = 1
+pub const most_stars = 3
 
 pub fn Address.postage(self) -> Int {
   match self {

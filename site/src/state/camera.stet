@@ -9,7 +9,9 @@ const glide_ms = 350.0
 live in_play = play.spots + play.current.country.shore() + hand.offers
 live goal = Frame.around(if @in_play.is_empty() { all_spots } else { @in_play }, 22.0)
 
-pub var shown = @goal
+var reached: Frame? = none
+
+pub live shown = @reached else @goal
 
 task glide {
   restart on @goal
@@ -20,9 +22,9 @@ task glide {
     loop {
       left = 1.0 - (await Window.next_frame() - start) / glide_ms
       if left <= 0.0 { break }
-      @shown = @goal.toward(from, left * left * left)
+      @reached = @goal.toward(from, left * left * left)
     }
   }
 
-  @shown = @goal
+  @reached = @goal
 }

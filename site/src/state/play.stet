@@ -3,8 +3,10 @@ import storage
 import extra/undo
 import ../rules/game { Game, Slot }
 import ../rules/grid { Spot }
+import ../rules/post { Address, Parcel, Refusal }
 import ./gestures
 import ./hand
+import ./mailing
 import ./tearing
 
 var first_game = new_game()
@@ -28,12 +30,22 @@ fn let_go() {
   gestures.interrupt()
   hand.put_back()
   tearing.mend()
+  mailing.dismiss()
 }
 
 pub fn stick(slot: Slot, turns: Int, spot: Spot) {
   before = copy @current
   if @saved.change(it => it.stick(slot, turns, spot)) { @history.record(before) }
   hand.put_back()
+}
+
+// Returns none if the piece is refused.
+pub fn mail(piece: [Spot], to: Address) -> Parcel? {
+  before = copy @current
+  @saved.change(it => it.mail(piece, to)) catch Refusal(_) { return none }
+  @history.record(before)
+  let_go()
+  @current.album.last()
 }
 
 pub fn take_back() {

@@ -16,6 +16,7 @@
 .chart-edge { fill: none; stroke: #ffffff38; stroke-width: 3; stroke-dasharray: 25; }
 
 #map { touch-action: none; user-select: none; cursor: crosshair; outline-offset: -3px; }
+#map:not(:focus-visible) { outline: none; }
 .offer { stroke: #fffcf2; stroke-width: 2.5; stroke-linecap: round; cursor: pointer; }
 .offer rect { fill: #12414e66; stroke-dasharray: 0.1 7; stroke-width: 3.2; }
 .preview, .cursor { pointer-events: none; }
@@ -30,5 +31,11 @@
 .gap { fill: #123c48; stroke: #123c48aa; stroke-width: 9; stroke-linejoin: round; }
 .halo { stroke: var(--gold); stroke-width: 6; }
 .loose { translate: -3px -5px; animation: lift 0.2s ease-out; }
+.in-flight { transform-box: fill-box; transform-origin: center; animation: fly 0.9s ease-in forwards; }
+
+@keyframes fly {
+  30% { transform: translate(-14px, -18px) rotate(-5deg) scale(1.06); opacity: 1; }
+  to { transform: translate(600px, -260px) rotate(22deg) scale(0.5); opacity: 0; }
+}
 
 @keyframes lift { from { translate: 0 0; } }

@@ -5,6 +5,7 @@ import ../rules/grid { Crossing, Spot, columns, rows }
 import ../state/camera
 import ../state/gestures
 import ../state/hand
+import ../state/mailing
 import ../state/play
 import ../state/tearing
 import ./sheet { Sheet }
@@ -38,6 +39,9 @@ pub view CountryMap() {
     >
       if tearing.current.trail.size > 1 { <Trail trail={tearing.current.trail}/> }
       if not tearing.stamps.is_empty() { <LoosePiece/> }
+      if mailing.in_flight is some(parcel) {
+        <g class="in-flight"><Sheet stamps={parcel.block.stamps}/></g>
+      }
       for spot in hand.offers key (spot.x, spot.y) { <Offer spot={spot}/> }
       if gestures.cursor is some(spot) { <Cursor spot={spot}/> }
     </svg>

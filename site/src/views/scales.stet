@@ -1,6 +1,7 @@
 // The strip under the map, which adds up the torn piece, or says what to do next.
+import ../rules/post { postage_home }
 import ../state/hand
-import ../state/play
+import ../state/mailing
 import ../state/tearing
 
 const most_terms = 12
@@ -23,6 +24,15 @@ pub view Scales() {
     } else if tearing.is_unfinished or not tearing.stamps.is_empty() {
       if tearing.has_other_side {
         <button class="small" on.click={tearing.swap_sides()}>"Other side"</button>
+      }
+      if tearing.as_block is not none {
+        <button
+          class="small"
+          title="Any piece can go home, for {postage_home}¢"
+          on.click={mailing.send(:home)}
+        >
+          "Send home"
+        </button>
       }
       <button class="small" on.click={tearing.mend()}>"Mend"</button>
     }

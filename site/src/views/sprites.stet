@@ -5,6 +5,7 @@ pub view Sprites() {
   <svg class="sprites" aria-hidden="true">
     <defs>
       <path id="perforated" d={perforated_square}/>
+      <path id="postmark-rim" d="M-35 0a35 35 0 1 1 70 0a35 35 0 1 1-70 0"/>
       <clipPath id="perforations"><path d={perforated_square}/></clipPath>
       <pattern id="engraving" width="10" height="2.5" patternUnits="userSpaceOnUse">
         <path

@@ -1,0 +1,66 @@
+import test_tabs { css, open_tab, wait }
+import ./steps {
+  choose_river, click_spots, launch_sailboat, mail_and_return, mail_to_pip, pocket, stamps_on_map,
+}
+
+with test_tabs
+
+test "mailing the river leaves a new coast, and brings a reply and the next letter" {
+  tab = open_tab("/")
+  choose_river(tab)
+  expect tab.texts(css("#letter-0 .postage")) == ["Postage 7¢ ★ exact!"]
+  expect not (tab.attribute(css(".band-8"), "d") else "").contains("M500.0 400.0C")
+  tab.double_click(mail_to_pip)
+  wait(1s)
+  expect tab.texts(css("dialog .earned")) == ["The scene", "A watermill", "Exact postage"]
+  expect tab.texts(css("dialog .stamp text")).sorted() == ["1¢", "2¢", "4¢"]
+  tab.click("Back to the country")
+  expect stamps_on_map(tab) == 9
+  expect (tab.attribute(css(".band-8"), "d") else "").contains("M500.0 400.0C")
+  expect tab.texts(css(".letters h2 small")) == ["Lyon", "Freiburg", "Otaru"]
+}
+
+test "a letter ticks off only what's inside the tear" {
+  tab = open_tab("/")
+  launch_sailboat(tab)
+  click_spots(tab, [(6, 4), (7, 4), (6, 5), (7, 5)])
+  expect tab.texts(css("#letter-1 .met")) == ["A whole lake", "P.S. A sailboat, for a star"]
+  expect tab.texts(css("#letter-1 button:disabled")) == ["Not the scene"]
+  click_spots(tab, [(5, 5), (4, 5)])
+  expect tab.texts(css("#letter-0 li"))[0] == "One river through 3 stamps (1 of 3)"
+  expect tab.texts(css("#letter-1 .postage")) == ["Postage 13¢ 2¢ over"]
+  expect tab.texts(css("#letter-1 .stars")) == ["★★☆"]
+  tab.click("Mail to Odile Marchand")
+  wait(1s)
+  expect tab.texts(css("dialog li:not(.earned)")) == ["Paid 15¢ for 13¢"]
+  expect tab.texts(css("dialog .paid")) == ["15¢"]
+}
+
+test "the right scene waits until it's in one piece and covers the postage" {
+  tab = open_tab("/")
+  tab.click(pocket(2))
+  click_spots(tab, [(7, 3), (7, 3), (6, 3), (6, 4), (7, 4)])
+  expect tab.texts(css("#letter-2 button:disabled")) == ["3¢ short"]
+  click_spots(tab, [(5, 5)])
+  expect tab.texts(css("#letter-2 button:disabled")) == ["Not in one piece"]
+  click_spots(tab, [(5, 4)])
+  mail_and_return(tab, "Mail to Dr. Anselm Voss")
+  expect stamps_on_map(tab) == 7
+}
+
+test "a parcel that's taken back on its way gets no reply" {
+  tab = open_tab("/")
+  choose_river(tab)
+  tab.click(mail_to_pip)
+  tab.click("Undo")
+  wait(2s)
+  expect stamps_on_map(tab) == 12 and tab.count(css("dialog, .in-flight")) == 0
+}
+
+test "two tabs can't both mail the same piece" {
+  (first, second) = (open_tab("/"), open_tab("/"))
+  choose_river(first)
+  choose_river(second)
+  first.click("Send home")
+  expect stamps_on_map(second) == 9 and not second.is_visible(mail_to_pip)
+}
