@@ -23,6 +23,7 @@
 }
 
 .app { display: grid; grid-template: auto minmax(0, 1fr) / minmax(0, 1fr); height: max(100dvh, 32rem); }
+.room { height: 100%; margin: 0; padding: 0; }
 .desk { display: grid; grid-template: minmax(0, 1fr) / minmax(0, 1fr) 25rem; height: 100%; }
 .workspace { display: grid; grid-template: minmax(0, 1fr) auto auto / minmax(0, 1fr); }
 

@@ -1,18 +1,32 @@
+import widgets/dialog
+import widgets/tabs
 import widgets/toasts
 import ./state/mailing
+import ./views/album { Album }
 import ./views/letters { Letters }
 import ./views/map { CountryMap }
+import ./views/masthead { Masthead, Room }
 import ./views/reply { Reply }
 import ./views/scales { Scales }
 import ./views/sprites { Sprites }
 import ./views/tray { Tray }
 
+var room = Room.country
+
 view Page() {
   <div class="app light">
     <Sprites/>
-    <header class="masthead"><h1>"A Country of Stamps"</h1></header>
-    <main><Desk/></main>
+    <Masthead room={edit @room}/>
+    <main>
+      <tabs.Panel id="rooms" class="room">
+        match @room {
+          :country => <Desk/>
+          :album => <Album on.restart={@room = :country}/>
+        }
+      </tabs.Panel>
+    </main>
     if mailing.delivered is some(parcel) { <Reply parcel={parcel}/> }
+    <dialog.ConfirmDialog/>
     <toasts.ToastList/>
   </div>
 }

@@ -1,4 +1,8 @@
-import test_tabs { css, open_tab }
+import test_tabs { css, open_tab, wait }
+import ./steps {
+  choose_river, click_spots, launch_sailboat, mail_and_return, mail_to_pip, pocket, stamps_on_map,
+  trace_through,
+}
 
 with test_tabs
 
@@ -6,4 +10,51 @@ test "the opening island is drawn, with its face values and landmarks" {
   tab = open_tab("/")
   expect tab.texts(css(".land .stamp text")).join("") == "3¢1¢2¢1¢1¢4¢1¢2¢3¢2¢5¢1¢"
   expect tab.count(css(`use[href="#sprite-station"]`)) == 1
+}
+
+test "an empty album has a place for every scene" {
+  tab = open_tab("/")
+  tab.click("Album")
+  expect tab.count(css(".vacant")) == 18 and not tab.is_visible("Sent home")
+  expect tab.texts(css(".ledger dd")) == ["17", "12", "0", "5"]
+}
+
+test "the album holds every stamp that has left the country" {
+  tab = open_tab("/")
+  choose_river(tab)
+  mail_and_return(tab, mail_to_pip)
+  tab.click(pocket(1))
+  click_spots(tab, [(7, 5), (5, 5)])
+  tab.click("Send home")
+  tab.reload()
+  expect stamps_on_map(tab) == 9
+  tab.click("Album")
+  expect tab.texts(css(".ledger dd")) == ["18", "9", "4", "5"]
+  expect tab.texts(css(".contents")) == ["3 stamps, 7¢, to Pip Halloran, aged 8"]
+  expect tab.texts(css("figure .stamp text")).sorted() == ["1¢", "2¢", "4¢"]
+  expect tab.is_visible("Sent home") and tab.texts(css(".keepsakes text")) == ["5¢"]
+  expect tab.is_visible("1 of 18 letters answered") and tab.is_visible("★ 3 of 54")
+}
+
+test "the whole country can be mailed away, and begun again from one stamp" {
+  tab = open_tab("/")
+  trace_through(tab, [(3, 3), (8, 3), (8, 6), (3, 6), (3, 3)])
+  tab.click("Send home")
+  wait(1s)
+  expect stamps_on_map(tab) == 0
+  tab.click(pocket(4))
+  click_spots(tab, [(11, 8)])
+  expect stamps_on_map(tab) == 1
+}
+
+test "starting over asks first, and can't be undone" {
+  tab = open_tab("/")
+  launch_sailboat(tab)
+  tab.click("Album")
+  tab.click("Found a new country")
+  tab.click("Cancel")
+  expect tab.texts(css(".ledger dd")) == ["18", "13", "0", "5"]
+  tab.click("Found a new country")
+  tab.click("Start over")
+  expect stamps_on_map(tab) == 12 and tab.is_disabled("Undo")
 }

@@ -12,7 +12,7 @@ import ./tearing
 var first_game = new_game()
 var history = undo.History<Game>.new(max_steps: 50)
 
-live saved = storage.slot("game", @first_game, on.outside_change: forget_this_tab())
+live saved = storage.slot("game", @first_game, on.outside_change: forget_moves())
 
 pub live current = @saved.value
 pub live spots = @current.country.stamps.map(placed => placed.spot)
@@ -20,8 +20,8 @@ pub live can_undo = @history.can_undo()
 
 fn new_game() -> Game { Game(u32(Random.below(1 << 32))) }
 
-// Another tab has moved, so Undo here would erase its work.
-fn forget_this_tab() {
+// Once the game has been replaced, here or by another tab, Undo would erase the new one.
+fn forget_moves() {
   @history.clear()
   let_go()
 }
@@ -52,4 +52,9 @@ pub fn take_back() {
   var earlier = copy @current
   if @history.undo(edit earlier) { @saved.set(earlier) }
   let_go()
+}
+
+pub fn start_over() {
+  @saved.set(new_game())
+  forget_moves()
 }

@@ -1,0 +1,79 @@
+// Every piece that has been mailed, and an account of where all the stamps are.
+import widgets/dialog
+import ../rules/collectors { letter_count, letters }
+import ../rules/post { Parcel }
+import ../state/play
+import ./canceled { Canceled }
+import ./sheet { Specimen }
+import ./stars { Stars }
+
+pub view Album(on.restart) {
+  live unanswered = play.current.unanswered()
+  live sent_home = play.current.album.filter(parcel => parcel.to == :home)
+
+  action start_over() {
+    skip if running
+
+    detail = "This country and its album will be gone for good."
+    if await dialog.confirm(
+      "Found a new country?",
+      detail: detail,
+      accept: "Start over",
+      is_destructive: true,
+    ) {
+      play.start_over()
+      await on.restart()
+    }
+  }
+
+  <div class="album">
+    <div class="leaf">
+      <h2>
+        if @unanswered.is_empty() { "The Complete Album" } else { "The Album" }
+      </h2>
+      <p class="progress">"{letter_count - @unanswered.size} of {letter_count} letters answered"</p>
+      <Ledger/>
+      <div class="mounts">
+        for i, parcel in play.current.album key i { <Mount parcel={parcel}/> }
+        for number in @unanswered { <p class="vacant">{letters[number].title}</p> }
+      </div>
+      if not @sent_home.is_empty() {
+        <h3>"Sent home"</h3>
+        <div class="keepsakes">
+          for i, parcel in @sent_home key i {
+            <Specimen stamps={parcel.block.stamps} label={contents(parcel)}/>
+          }
+        </div>
+      }
+      <button on.click={start_over()}>"Found a new country"</button>
+    </div>
+  </div>
+}
+
+view Ledger() {
+  <dl class="ledger">
+    <div><dt>"stamps issued"</dt><dd>"{play.current.issued}"</dd></div>
+    <div><dt>"in the country"</dt><dd>"{play.spots.size}"</dd></div>
+    <div><dt>"in the album"</dt><dd>"{play.current.stamps_mailed()}"</dd></div>
+    <div><dt>"in the tray"</dt><dd>"{play.current.tray.size}"</dd></div>
+  </dl>
+}
+
+view Mount(parcel: Parcel) {
+  :collector(number) = parcel.to else return
+  letter = letters[number]
+
+  <figure>
+    <Canceled parcel={parcel} label={letter.title}/>
+    <figcaption>
+      <h3>{letter.title}</h3>
+      <p class="rating"><Stars earned={parcel.stars()}/></p>
+      <p class="contents">"{contents(parcel)}, to {letter.from}"</p>
+      <q>{letter.reply}</q>
+    </figcaption>
+  </figure>
+}
+
+fn contents(parcel: Parcel) -> Text {
+  "{parcel.block.stamps.size.with_noun("stamp", "stamps")}, {parcel.block.postage()}¢"
+}
