@@ -187,7 +187,7 @@ pub const letters: [Letter; 18] = [
     title: "The Inland Sea",
     postage: 30,
     message: "I have lived all my life in the desert. I am told that there are lakes too wide to shout across.",
-    wishes: [:vast(:lake, 9)],
+    wishes: [:vast(:lake, 8)],
     postscript: :sights(:sailboat, 2),
     reply: "I shouted. Nobody answered. So it is true.",
   },

@@ -14,13 +14,14 @@ type Demand {
   terrains: List<Terrain> = [:forest, :lake, :town],
   ways: List<Way> = [:river, :railway],
   landmarks: List<Landmark> = [],
+  vast: List<Terrain> = [],
 }
 
 pub fn design(serial: Int, land: Country, wishes: [Wish], edit rng: Rng) -> Stamp {
   claim result.serial == serial
 
   demand = demand_from(wishes)
-  var draft = choose_draft(land, edit rng)
+  var draft = choose_draft(land, demand, edit rng)
   draft.lay_ways(demand, edit rng)
   draft.spread_terrain(demand, edit rng)
   plain = draft.finish(serial)
@@ -32,8 +33,11 @@ fn demand_from(wishes: [Wish]) -> Demand {
   var demand = Demand {}
   for wish in wishes {
     match wish {
-      :shows(terrain, _) | :whole(terrain) | :vast(terrain, _) | :several(terrain, _) =>
+      :shows(terrain, _) | :whole(terrain) | :several(terrain, _) => demand.terrains.push(terrain)
+      :vast(terrain, _) => {
         demand.terrains.push(terrain)
+        demand.vast.push(terrain)
+      }
       :runs(way, _) => demand.ways.push(way)
       :beside(landmark, _) | :sights(landmark, _) => demand.landmarks.push(landmark)
       :line_with(_) => demand.landmarks.push(:station)
@@ -46,11 +50,15 @@ fn demand_from(wishes: [Wish]) -> Demand {
 
 fn pick<T: Copy>(choices: [T], edit rng: Rng) -> T { choices[rng.below(choices.size)] }
 
-fn choose_draft(land: Country, edit rng: Rng) -> Draft {
+fn choose_draft(land: Country, demand: Demand, edit rng: Rng) -> Draft {
   drafts = land.shore().map(spot => draft_at(land, spot))
-  index = rng.weighted(drafts.map(draft => if draft.has_loose_ends() { 3.0 } else { 1.0 }))
-    else return Draft {}
+  index = rng.weighted(drafts.map(draft => draft.urgency(demand))) else return Draft {}
   drafts[index]
+}
+
+fn Draft.urgency(self, demand: Demand) -> F64 {
+  if @terrains().any(terrain => demand.vast.has(terrain)) { return 9.0 }
+  if @has_loose_ends() { 3.0 } else { 1.0 }
 }
 
 // What the stamps around a spot have already decided for it.
@@ -123,7 +131,14 @@ fn Draft.add_bridge(edit self) {
 fn Draft.spread_terrain(edit self, demand: Demand, edit rng: Rng) {
   started = rng.choice(@terrains())
   terrain = started else pick(demand.terrains, edit rng)
-  likelihood = if @has_loose_ends() { 0.2 } else { 0.65 }
+  likelihood = if not @has_loose_ends() {
+    0.55
+  } else if demand.vast.has(terrain) {
+    0.33
+  } else {
+    0.17
+  }
+
   for i, corner in Corner.all {
     is_free = @corners[i] is none and (terrain != :lake or @can_flood(corner))
     if is_free and rng.chance(likelihood) { @corners[i] = terrain }
@@ -162,7 +177,7 @@ fn suits(landmark: Landmark, stamp: Stamp) -> Bool {
     :sailboat => stamp.corners.has(:lake)
     :stag => stamp.corners.has(:forest)
     :church => stamp.corners.has(:town)
-    :castle => is_quiet and meadows >= 2 and stamp.corners.has(:forest)
+    :castle => is_quiet and meadows >= 2 and not stamp.corners.has(:lake)
     :windmill => is_quiet and meadows >= 3
   }
 }
