@@ -1,6 +1,7 @@
 import widgets/dialog
 import widgets/tabs
 import widgets/toasts
+import ./state/keys
 import ./state/mailing
 import ./views/album { Album }
 import ./views/letters { Letters }
@@ -14,7 +15,7 @@ import ./views/tray { Tray }
 var room = Room.country
 
 view Page() {
-  <div class="app light">
+  <div class="app light" on.keydown={if @room == :country { keys.press(event) }}>
     <Sprites/>
     <Masthead room={edit @room}/>
     <main>

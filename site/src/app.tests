@@ -1,7 +1,7 @@
 import test_tabs { css, open_tab, wait }
 import ./steps {
-  choose_river, click_spots, launch_sailboat, mail_and_return, mail_to_pip, pocket, stamps_on_map,
-  trace_through,
+  choose_river, click_spots, launch_sailboat, mail_and_return, mail_to_pip, pocket, press_all,
+  scales, stamps_on_map, trace_through, whereabouts,
 }
 
 with test_tabs
@@ -57,4 +57,29 @@ test "starting over asks first, and can't be undone" {
   tab.click("Found a new country")
   tab.click("Start over")
   expect stamps_on_map(tab) == 12 and tab.is_disabled("Undo")
+}
+
+test "the shortcuts do what the help says" {
+  tab = open_tab("/")
+  press_all(tab, "1 right")
+  expect whereabouts(tab) == "Column 6, row 3: your stamp fits here"
+  press_all(tab, "r enter")
+  expect whereabouts(tab) == "Column 6, row 3: 2¢ sailboat, lake to the northeast"
+  press_all(tab, "enter 2 escape")
+  expect scales(tab) == "1 stamp: 2¢"
+  tab.press("escape")
+  expect tab.count(css(".loose")) == 0
+  tab.press("ctrl+z")
+  expect stamps_on_map(tab) == 12
+}
+
+test "the shortcuts are off behind the help and the album" {
+  tab = open_tab("/")
+  launch_sailboat(tab)
+  for (open, close) in [("How to play", "Close"), ("Album", "Country")] {
+    tab.click(open)
+    tab.press("ctrl+z")
+    tab.click(close)
+    expect stamps_on_map(tab) == 13
+  }
 }

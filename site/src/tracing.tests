@@ -5,7 +5,9 @@ with test_tabs
 
 test "a tear from coast to coast lifts a piece, and the scales add it up" {
   tab = open_tab("/")
+  expect tab.attribute(css(".guide-line"), "d") == "M300.0 400.0L500.0 400.0L500.0 600.0"
   trace_through(tab, [(3, 4), (5, 4), (5, 6)])
+  expect tab.count(css(".guide-line")) == 0
   expect scales(tab) == "3 stamps: 1 + 4 + 2 = 7¢"
   expect tab.texts(css(".loose text")) == ["1¢", "4¢", "2¢"]
   tab.click("Other side")

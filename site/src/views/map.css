@@ -39,3 +39,11 @@
 }
 
 @keyframes lift { from { translate: 0 0; } }
+
+.guide { fill: none; stroke-linejoin: round; }
+.guide-edge { stroke: #fffcf2; stroke-width: 7; }
+.guide-line { stroke: var(--red); stroke-width: 3.5; stroke-dasharray: 9 6; animation: march 1s linear 20; }
+.guide-tag { fill: var(--red); stroke: #fffcf2; stroke-width: 1.5; }
+.guide text { fill: #fffcf2; font: italic 15px var(--font-figures); text-anchor: middle; }
+
+@keyframes march { to { stroke-dashoffset: -15; } }

@@ -1,7 +1,8 @@
 // The country, in its sea.
 import ../art/outline { boundary, coastline, ragged, squares }
-import ../art/point { Point, top_left }
+import ../art/point { Point, path_through, top_left }
 import ../rules/grid { Crossing, Spot, columns, rows }
+import ../rules/opening
 import ../state/camera
 import ../state/gestures
 import ../state/hand
@@ -37,6 +38,7 @@ pub view CountryMap() {
       on.keydown.enter.prevent={gestures.choose(gestures.cursor)}
       on.keydown.space.prevent={gestures.choose(gestures.cursor)}
     >
+      if tearing.needs_showing and hand.held is none { <Guide/> }
       if tearing.current.trail.size > 1 { <Trail trail={tearing.current.trail}/> }
       if not tearing.stamps.is_empty() { <LoosePiece/> }
       if mailing.in_flight is some(parcel) {
@@ -52,6 +54,19 @@ pub view CountryMap() {
       }
     </p>
   </div>
+}
+
+view Guide() {
+  points = opening.first_tear.map(crossing => Point.of(crossing))
+
+  <g class="guide">
+    <path class="guide-edge" d={path_through(points)}/>
+    <path class="guide-line" d={path_through(points)}/>
+    <g transform="translate({points[0].svg()})">
+      <path class="guide-tag" d="M-4 0l-13-13h-66v26h66Z"/>
+      <text x="-47" y="4.5">"Tear here"</text>
+    </g>
+  </g>
 }
 
 view Trail(trail: [Crossing]) {

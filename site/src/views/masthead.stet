@@ -1,8 +1,10 @@
 // The bar along the top of the page.
+import icons { Icon }
 import widgets/tabs
 import ../rules/collectors { letter_count }
 import ../rules/post { most_stars }
 import ../state/play
+import ./help { Help }
 
 pub table Room | title: Str {
   country      | "Country"
@@ -10,6 +12,8 @@ pub table Room | title: Str {
 }
 
 pub view Masthead(edit room: Room) {
+  var shows_help = false
+
   <header>
     <h1>"A Country " <i>"of"</i> " Stamps"</h1>
     <tabs.Tabs
@@ -22,5 +26,14 @@ pub view Masthead(edit room: Room) {
       view label(item) { {item.title} }
     </tabs.Tabs>
     <p id="score">"★ {play.current.stars()} of {letter_count * most_stars}"</p>
+    <button
+      class="ghost icon"
+      aria-label="How to play"
+      title="How to play"
+      on.click={@shows_help = true}
+    >
+      <Icon name={icons.circle_question_mark}/>
+    </button>
   </header>
+  if @shows_help { <Help on.close={@shows_help = false}/> }
 }

@@ -51,6 +51,8 @@ live advice = if hand.held is not none {
   "These stamps aren't one piece. They have to be joined along their edges."
 } else if tearing.is_unfinished {
   "Nothing is loose yet. Carry on from the red dot to a coast, or close the loop."
+} else if tearing.needs_showing {
+  "Pip would like some river. Drag along the red dashes to tear it off."
 } else {
   "Pick up a stamp to grow the country, or drag along the perforations to tear off a piece."
 }

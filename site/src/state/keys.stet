@@ -1,0 +1,36 @@
+// The keyboard shortcuts.
+import widgets/shortcuts { Command }
+import ../rules/game { Slot, tray_size }
+import ./gestures
+import ./hand
+import ./play
+import ./tearing
+
+pub type Order = pick_up(Slot) | turn | let_go | take_back
+
+pub const commands: List<Command<Order>> = [
+  Command { id: :pick_up(0), label: "Pick up the first stamp", keys: "1" },
+  Command { id: :pick_up(1), label: "Pick up the second", keys: "2" },
+  Command { id: :pick_up(2), label: "Pick up the third", keys: "3" },
+  Command { id: :pick_up(3), label: "Pick up the fourth", keys: "4" },
+  Command { id: :pick_up(4), label: "Pick up the fifth", keys: "5" },
+  Command { id: :turn, label: "Turn it", keys: "r" },
+  Command { id: :let_go, label: "Put it back, or mend the tear", keys: "escape" },
+  Command { id: :take_back, label: "Undo", keys: "mod+z" },
+]
+
+var listener = shortcuts.Listener()
+
+pub fn press(event: KeyEvent) {
+  order = @listener.press(event, commands) else return
+  gestures.interrupt()
+  match order {
+    :pick_up(slot) => {
+      hand.pick_up(slot)
+      Window.focus("map")
+    }
+    :turn => if hand.held is not none { hand.turn(gestures.cursor) }
+    :let_go => if hand.held is none { tearing.mend() } else { hand.put_back() }
+    :take_back => play.take_back()
+  }
+}

@@ -1,0 +1,60 @@
+// How to play.
+import widgets/dialog
+import widgets/shortcuts
+import ../rules/sketch { sketch }
+import ../rules/stamp { Landmark }
+import ../state/keys
+import ./sheet { Specimen }
+
+const lakeside = sketch("""
+  .   .   . # .
+    1   2   4s
+  .   L   . # .
+    3v  1
+  .   .   .
+  """)
+
+pub view Help(on.close) {
+  <dialog.Dialog class="help" aria-label="How to play" on.close={on.close()}>
+    <header>
+      <h2>"How to play"</h2>
+      <button on.click={on.close()}>"Close"</button>
+    </header>
+    <p>
+      <b>"Stick. "</b>
+      "Click a stamp in the tray and then a dotted square, or drag it there. It has to continue the picture."
+    </p>
+    <p>
+      <b>"Tear. "</b>
+      "Drag along the perforations, from coast to coast or in a loop. Click a stamp to add it to the piece or leave it out."
+    </p>
+    <p>
+      <b>"Mail. "</b>
+      "The piece must be joined along its edges, and its face values must cover the postage. " "The scene earns a star, and the P.S. and exact postage earn one each. To trim a coast, send any piece home."
+    </p>
+    <figure>
+      <Specimen stamps={lakeside} label="A whole lake with a station beside it"/>
+      <figcaption>
+        "Collectors see only what's inside the tear. A lake, forest or town is " <b>"whole"</b>
+        " if none of it runs off the piece. A landmark is " <b>"beside"</b>
+        " it on one of the same stamps, or on a stamp that shares an edge with one."
+      </figcaption>
+    </figure>
+    <ul>
+      for landmark in Landmark.all {
+        if landmark == :bridge { continue }
+        <li>
+          <svg viewBox="-22 -22 44 40" aria-hidden="true">
+            <use href="#sprite-{landmark.name}"/>
+          </svg>
+          {landmark.name}
+        </li>
+      }
+    </ul>
+    <details>
+      <summary>"Keyboard"</summary>
+      <p>"On the map, the arrow keys move, and Enter sticks or chooses a stamp."</p>
+      <shortcuts.Sheet commands={keys.commands}/>
+    </details>
+  </dialog.Dialog>
+}
