@@ -1,4 +1,5 @@
 import test_tabs { css, open_tab, wait }
+import ./rules/robot
 import ./steps {
   choose_river, click_spots, launch_sailboat, mail_and_return, mail_to_pip, pocket, stamps_on_map,
 }
@@ -14,6 +15,7 @@ test "mailing the river leaves a new coast, and brings a reply and the next lett
   wait(1s)
   expect tab.texts(css("dialog .earned")) == ["The scene", "A watermill", "Exact postage"]
   expect tab.texts(css("dialog .stamp text")).sorted() == ["1¢", "2¢", "4¢"]
+  expect tab.count(css(".finale")) == 0
   tab.click("Back to the country")
   expect stamps_on_map(tab) == 9
   expect (tab.attribute(css(".band-8"), "d") else "").contains("M500.0 400.0C")
@@ -63,4 +65,19 @@ test "two tabs can't both mail the same piece" {
   choose_river(second)
   first.click("Send home")
   expect stamps_on_map(second) == 9 and not second.is_visible(mail_to_pip)
+}
+
+test "the last answer completes the album" {
+  set_time_limit(2m)
+  var nearly = robot.played(6, 17)
+  answer = robot.play_to_answer(edit nearly)
+  tab = steps.open_saved(nearly)
+  click_spots(tab, answer.piece.map(spot => (Int(spot.x), Int(spot.y))))
+  tab.click(css(".ready button"))
+  wait(1s)
+  nearly.mail(answer.piece, answer.to)
+  expect tab.has_text(css(".finale"), "for {nearly.album.sum(parcel => parcel.stars())} stars")
+  tab.click("Back to the country")
+  tab.click("Album")
+  expect tab.is_visible("The Complete Album") and tab.count(css("figure")) == 18
 }

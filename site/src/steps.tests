@@ -1,5 +1,7 @@
 // Steps and readings that the page tests share.
+import json
 import test_tabs { BrowserTab, css, open_tab, wait }
+import ./rules/game { Game }
 
 pub const map = css("#map")
 
@@ -55,4 +57,11 @@ pub fn mail_and_return(tab: BrowserTab, button: Str) {
   tab.click(button)
   wait(1s)
   tab.click("Back to the country")
+}
+
+pub fn open_saved(saved: Game) -> BrowserTab {
+  tab = open_tab("/")
+  tab.store(:local, "game", json.encode(saved))
+  tab.reload()
+  tab
 }

@@ -12,15 +12,28 @@ const crowded = 60
 
 type Move { slot: Slot, turns: Int, spot: Spot, score: Int }
 
+pub data Answer { piece: List<Spot>, to: Address }
+
 pub fn played(seed: u32, answers: Int) -> Game {
-  var playing = Game(seed), rng = random.new(seed)
-  while letter_count - playing.unanswered().size < answers and playing.issued < 3000 {
-    if answer_a_letter(edit playing) { continue }
+  var playing = Game(seed)
+  for _ in 0..answers {
+    answer = play_to_answer(edit playing)
+    playing.mail(answer.piece, answer.to)
+  }
+
+  playing
+}
+
+// Plays until some letter can be answered, and leaves the mailing to the caller.
+pub fn play_to_answer(edit playing: Game) -> Answer {
+  var rng = random.new(playing.issued)
+  while playing.issued < 3000 {
+    if find_answer(playing) is some(answer) { return answer }
     if playing.country.stamps.size > crowded { trim(edit playing, edit rng) }
     stick_a_stamp(edit playing, edit rng)
   }
 
-  playing
+  panic("the robot gave up")
 }
 
 fn spots_of(stamps: [Placed]) -> List<Spot> { stamps.map(placed => placed.spot) }
@@ -30,16 +43,15 @@ fn is_accepted(stamps: [Placed], to: Address) -> Bool {
   true
 }
 
-fn answer_a_letter(edit playing: Game) -> Bool {
+fn find_answer(playing: Game) -> Answer? {
   pieces = likely_pieces(playing.country.stamps)
   for number in playing.desk() {
     to = Address.collector(number)
     piece = pieces.first_where(it => is_accepted(it, to)) else continue
-    playing.mail(spots_of(whittled(piece, to)), to)
-    return true
+    return Answer { piece: spots_of(whittled(piece, to)), to }
   }
 
-  false
+  none
 }
 
 // The islands, their rows, and the wilds that the hermit likes.

@@ -18,3 +18,5 @@ li { margin: 0; font-size: 0.875rem; color: var(--faded); }
 li::before { content: "☆"; display: block; font-size: 2.2rem; line-height: 1.1; }
 .earned { color: inherit; }
 .earned::before { content: "★"; color: var(--old-gold); }
+
+.finale { margin: 0 0 1rem; padding: 0.6rem; border-block: 3px double var(--old-gold); font: 1.1rem/1.25 var(--font-heading); }

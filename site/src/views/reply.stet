@@ -1,8 +1,9 @@
 // A parcel as it arrives, with the collector's answer.
 import widgets/dialog
-import ../rules/collectors { letters }
+import ../rules/collectors { letter_count, letters }
 import ../rules/post { Parcel }
 import ../state/mailing
+import ../state/play
 import ./canceled { Canceled }
 
 pub view Reply(parcel: Parcel) {
@@ -26,6 +27,11 @@ pub view Reply(parcel: Parcel) {
         }
       </li>
     </ul>
+    if play.current.album.count(it => it.to != :home) == letter_count {
+      <p class="finale">
+        "Every letter is answered, for {play.current.stars()} stars in all. The country goes on growing, and anyone who gave fewer than three will write again."
+      </p>
+    }
     <button class="primary" autofocus on.click={mailing.dismiss()}>"Back to the country"</button>
   </dialog.Dialog>
 }
