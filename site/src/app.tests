@@ -83,3 +83,35 @@ test "the shortcuts are off behind the help and the album" {
     expect stamps_on_map(tab) == 13
   }
 }
+
+test "a save that can't be read is replaced by a new country, and the page says so" {
+  tab = open_tab("/")
+  tab.store(:local, "game", "torn to shreds")
+  tab.reload()
+  expect stamps_on_map(tab) == 12 and scales(tab).contains("couldn't be read")
+  launch_sailboat(tab)
+  expect stamps_on_map(tab) == 13 and not scales(tab).contains("couldn't be read")
+}
+
+test "play goes on when nothing can be saved" {
+  tab = open_tab("/")
+  tab.set_storage_full(true)
+  choose_river(tab)
+  mail_and_return(tab, mail_to_pip)
+  expect stamps_on_map(tab) == 9
+}
+
+test "both views fit a phone" {
+  tab = open_tab("/")
+  tab.resize(360, 700)
+  choose_river(tab)
+  expect not tab.overflows_horizontally(css("html"))
+  mail_and_return(tab, mail_to_pip)
+  tab.click("Album")
+  expect not tab.overflows_horizontally(css(".album"))
+}
+
+test "random use never breaks the page" {
+  set_time_limit(2m)
+  open_tab("/").run_random_steps(60)
+}

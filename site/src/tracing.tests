@@ -1,5 +1,8 @@
-import test_tabs { css, open_tab }
-import ./steps { choose_river, click_spots, map, pocket, scales, stamps_on_map, trace_through }
+import test_tabs { css, open_tab, wait }
+import ./steps {
+  choose_river, click_spots, map, pocket, press_all, scales, stamps_on_map, trace_through,
+  whereabouts,
+}
 
 with test_tabs
 
@@ -61,4 +64,33 @@ test "a second finger doesn't disturb a tear, and a canceled touch isn't a tap" 
   tab.finger_down(map, 650.0, 450.0)
   tab.finger_up()
   expect scales(tab) == "2 stamps: 2 + 3 = 5¢"
+}
+
+test "the guide goes once the island has grown, since its tear may no longer reach a coast" {
+  tab = open_tab("/")
+  tab.click(pocket(4))
+  click_spots(tab, [(2, 4)])
+  expect tab.count(css(".guide-line")) == 0
+}
+
+test "the arrow keys find the country again after the land under them is mailed" {
+  tab = open_tab("/")
+  trace_through(tab, [(4, 3), (4, 5)])
+  tab.click("Other side")
+  tab.focus(map)
+  press_all(tab, "right right right right right")
+  tab.press_in("Send home", "enter")
+  wait(1s)
+  tab.press_in(map, "left")
+  expect whereabouts(tab).starts_with("Column 4, row 4: 3¢ stag")
+}
+
+test "a finger that's lifted while the album is open doesn't leave the map dead" {
+  tab = open_tab("/")
+  tab.finger_down(map, 350.0, 350.0)
+  tab.press_in("Country", "right")
+  tab.finger_up()
+  tab.click("Country")
+  click_spots(tab, [(5, 5)])
+  expect scales(tab) == "1 stamp: 5¢"
 }

@@ -133,6 +133,10 @@ proof fn tearing_keeps(serial: Int, land: Country, tear: [Spot], torn: [Placed])
     == copies_among(serial, land.outside(tear)) + copies_among(serial, torn)
 }
 
+pub fn Game.is_untouched(self) -> Bool {
+  @album.is_empty() and @country.stamps.size == opening.island.size
+}
+
 fn Game.is_open(self, to: Address) -> Bool {
   match to {
     :home => true

@@ -50,6 +50,7 @@ pub fn pointer_up(event: PointerEvent) {
   if not stroke.is_tracing { choose(stroke.from.spot()) }
 }
 
+// Forgets a press whose end the map won't hear, or shouldn't act on.
 pub fn interrupt() { @press = none }
 
 // Follows a stamp that's being dragged from the tray, whose events the map doesn't hear.
@@ -68,8 +69,8 @@ pub fn leave() { @cursor = none }
 
 pub fn step(side: Side) {
   next = match @cursor {
-    some(spot) => spot.beyond(side)
-    none => (hand.offers + play.spots).first().map(spot => spot)
+    some(spot) if camera.shown.shows(spot) => spot.beyond(side)
+    else => (hand.offers + play.spots).first()
   }
 
   if next is some(spot) and camera.shown.shows(spot) { @cursor = spot }

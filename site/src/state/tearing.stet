@@ -10,7 +10,7 @@ pub live stamps = play.current.country.inside(@current.piece)
 pub live as_block = Block.of(@stamps)
 pub live is_unfinished = @current.piece.is_empty() and @current.trail.size > 1
 pub live has_other_side = not @current.other_side(play.spots).is_empty()
-pub live needs_showing = play.current.album.is_empty() and @stamps.is_empty()
+pub live needs_showing = play.current.is_untouched() and @stamps.is_empty()
 
 // An unfinished tear can be taken up again at its end. Starting anywhere else begins a new one.
 pub fn start_at(crossing: Crossing) {

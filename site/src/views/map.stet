@@ -26,6 +26,7 @@ pub view CountryMap() {
       role="application"
       aria-label="Map. The arrow keys move, and Enter chooses."
       tabindex="0"
+      on.mount={gestures.interrupt()}
       on.pointerdown={gestures.pointer_down(event)}
       on.pointermove={gestures.pointer_move(event)}
       on.pointerup={gestures.pointer_up(event)}

@@ -2,6 +2,7 @@
 import ../rules/post { postage_home }
 import ../state/hand
 import ../state/mailing
+import ../state/play
 import ../state/tearing
 
 const most_terms = 12
@@ -51,6 +52,8 @@ live advice = if hand.held is not none {
   "These stamps aren't one piece. They have to be joined along their edges."
 } else if tearing.is_unfinished {
   "Nothing is loose yet. Carry on from the red dot to a coast, or close the loop."
+} else if play.was_unreadable {
+  "Your saved country couldn't be read, so this is a new one."
 } else if tearing.needs_showing {
   "Pip would like some river. Drag along the red dashes to tear it off."
 } else {
