@@ -34,7 +34,7 @@
 
 @media (max-width: 900px) {
   .app { height: auto; min-height: 100dvh; }
-  .desk { grid-template: max(27rem, 100dvh - 21rem) 1fr / minmax(0, 1fr); }
+  .desk { grid-template: max(29rem, 100dvh - 19rem) 1fr / minmax(0, 1fr); }
 }
 
 @media (prefers-reduced-motion: reduce) {

@@ -15,6 +15,7 @@ pub type Sprite =
   | poppies
   | sheep
   | haystack
+  | wheat
 
 pub data Prop { name: Text, at: Point }
 
@@ -25,7 +26,7 @@ table sprites_for(terrain: Terrain) -> List<Sprite> {
   :forest => [:fir, :fir, :fir, :oak, :oak, :birch]
   :town   => [:cottage, :cottage, :townhouse]
   :lake   => [:ripple]
-  :meadow => [:tuft, :tuft, :tuft, :tuft, :tuft, :poppies, :poppies, :sheep, :haystack]
+  :meadow => [:tuft, :tuft, :tuft, :tuft, :tuft, :poppies, :poppies, :sheep, :haystack, :wheat, :wheat]
 }
 
 table density(terrain: Terrain) -> F64 {

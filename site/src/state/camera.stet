@@ -7,7 +7,7 @@ import ./play
 const glide_ms = 350.0
 
 live in_play = play.spots + play.current.country.shore() + hand.offers
-live goal = Frame.around(if @in_play.is_empty() { all_spots } else { @in_play }, 22.0)
+live goal = Frame.around(if @in_play.is_empty() { all_spots } else { @in_play }, 30.0)
 
 var reached: Frame? = none
 

@@ -1,6 +1,6 @@
 // The keyboard shortcuts.
 import widgets/shortcuts { Command }
-import ../rules/game { Slot, tray_size }
+import ../rules/game { Slot }
 import ./gestures
 import ./hand
 import ./play

@@ -4,7 +4,7 @@
 .postmark {
   position: absolute;
   top: -2rem;
-  left: -2.4rem;
+  margin-left: -2.4rem;
   width: 8rem;
   max-width: none;
   rotate: 12deg;

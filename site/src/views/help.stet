@@ -22,7 +22,7 @@ pub view Help(on.close) {
     </header>
     <p>
       <b>"Stick. "</b>
-      "Click a stamp in the tray and then a dotted square, or drag it there. It has to continue the picture."
+      "Click a stamp in the tray and then a dotted square, or drag it there. It has to continue the picture, and stay inside the dashed edge of the sea."
     </p>
     <p>
       <b>"Tear. "</b>

@@ -13,7 +13,7 @@
 .sand { fill: var(--sand); }
 
 .land { will-change: transform; }
-.chart-edge { fill: none; stroke: #ffffff38; stroke-width: 3; stroke-dasharray: 25; }
+.chart-edge { fill: none; stroke: #fffcf288; stroke-width: 4; stroke-dasharray: 25 12; }
 
 #map { touch-action: none; user-select: none; cursor: crosshair; outline-offset: -3px; }
 #map:not(:focus-visible) { outline: none; }

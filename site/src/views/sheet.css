@@ -31,6 +31,7 @@
 .props { stroke: #2d3128; stroke-width: 0.7; stroke-linecap: round; }
 
 /* As in a real series, each face value has its own ink. */
+.value > * { scale: 1.1; }
 .value tspan { font-size: 9px; }
 .value rect { stroke: #fffcf2; stroke-width: 1.3; }
 .value text { fill: #fffcf2; font: 700 13.5px var(--font-figures); text-anchor: middle; }
@@ -43,3 +44,8 @@
 .ink-7 { fill: #30343b; }
 .ink-8 { fill: #a12f6c; }
 .ink-9 { fill: #15706f; }
+
+@media (max-width: 700px) {
+  .value > * { scale: 1.35; }
+  .value text { font-size: 16px; }
+}

@@ -40,6 +40,10 @@ view Countryside() {
   <path id="sprite-ripple" d="M-4 0q1-1.5 2 0t2 0 2 0 2 0" fill="none" stroke="#e3f4f7"/>
   <path id="sprite-tuft" d="M-1.2 1.5-2.5-1M0 1.5V-2m1.2 3.5L2.5-1" stroke="#7d9a4a"/>
   <path id="sprite-poppies" d="M-3 1h.1M0-2h.1M3 1.5h.1" stroke="#d4553c" stroke-width="1.9"/>
+  <g id="sprite-wheat" stroke="#a98a35" stroke-width=".5">
+    <path d="M-5.5-5h14l-3 10h-14Z" fill="#ecd277"/>
+    <path d="M-2.7-5l-3 10M.1-5l-3 10M2.9-5l-3 10M5.7-5l-3 10"/>
+  </g>
   <g id="sprite-sheep" stroke-width=".5">
     <path d="M-1.8 1v2.8M1.5 1v2.8"/>
     <ellipse rx="3.4" ry="2.3" fill="#fffdf4"/>
