@@ -97,7 +97,7 @@ pub fn Wish.describe(self) -> Text {
     :whole(terrain) => "A whole {terrain.name}"
     :vast(terrain, size) => "A whole {terrain.name} across {size} stamps"
     :several(terrain, count) => "{count} whole {terrain.name}s"
-    :beside(landmark, terrain) => "A {landmark.name} beside the whole {terrain.name}"
+    :beside(landmark, terrain) => "A {landmark.name} beside a whole {terrain.name}"
     :runs(way, size) => "One {way.name} through {size} stamps"
     :sights(landmark, 1) => "A {landmark.name}"
     :sights(landmark, count) => "{count} {landmark.plural}"
