@@ -27,6 +27,7 @@ pub type Game {
   claim every serial in 0..@issued { copies(serial, @tray, @country, @album) == 1 }
   claim @issued
     == @tray.size + @country.stamps.size + @album.sum(parcel => Int(parcel.block.stamps.size))
+  // So the next serial number is always a new one.
   claim every stamp in @tray { stamp.serial < @issued }
   claim every placed in @country.stamps { placed.stamp.serial < @issued }
   claim every parcel in @album {
@@ -77,6 +78,7 @@ pub fn Game.stick(edit self, slot: Slot, turns: Int, spot: Spot) -> Bool {
   claim result == (old @country).accepts(stuck)
   claim if result { @country.stamps == old @country.stamps + [stuck] } else { self == old self }
   claim @album == old @album
+  claim every other in 0..tray_size { other == slot or @tray[other] == (old @tray)[other] }
 
   proof next_serial_is_new(self)
   prove stuck.stamp.serial == @tray[slot].serial

@@ -47,6 +47,10 @@ pub fn wrap(torn: [Placed], to: Address) -> Parcel fails Refusal {
       and every wish in to.wishes() { wish.is_met(block) })
   claim if succeeds { is_permutation(result.block.stamps, torn) }
   claim if succeeds { torn.sum(placed => Int(placed.stamp.value)) >= to.postage() }
+  claim if succeeds {
+    result.block.postage() == torn.sum(placed => Int(placed.stamp.value))
+  }
+
   claim if succeeds { result.to == to and result.due == to.postage() }
 
   if torn.is_empty() { fail Refusal.nothing_torn }

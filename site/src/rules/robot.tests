@@ -104,6 +104,15 @@ fn snugness(playing: Game, placed: Placed) -> Int {
   score
 }
 
+test "a collector's second scene joins the album, and only the better one counts" {
+  set_time_limit(2m)
+  again = played(6, letter_count + 1)
+  latest = again.album.last() else panic("the album is empty")
+  both = again.album.filter(parcel => parcel.to == latest.to).map(parcel => parcel.stars())
+  expect both.size == 2
+  expect again.stars() == again.album.sum(parcel => parcel.stars()) - min(both[0], both[1])
+}
+
 test "every letter can be answered, and then those short of stars come round again" {
   set_time_limit(5m)
   finished = played(u32(each(1..=3)), letter_count)

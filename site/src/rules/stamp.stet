@@ -40,6 +40,8 @@ pub fn Stamp.exits(self, way: Way) -> List<Side> { Side.all.filter(side => @way(
 
 // Turns the stamp clockwise.
 pub fn Stamp.turned(self, quarters: Int) -> Stamp {
+  claim (result.serial, result.value, result.landmark) == (@serial, @value, @landmark)
+
   Stamp { ..self, corners: rotated(@corners, quarters), sides: rotated(@sides, quarters) }
 }
 
