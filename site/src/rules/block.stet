@@ -37,8 +37,8 @@ fn gather(stamps: [Placed]) -> (List<Placed>, List<Placed>) {
   var loose = stamps.list()
   var joined: List<Placed> = [loose.remove(loose.size - 1)]
   while loose.find_where(placed => touches_any(placed, joined)) is some(next) {
-    invariant joined.size > 0 and is_chain(joined)
-    invariant is_permutation(joined + loose, stamps)
+    // Each step moves one stamp from the loose heap to the end of the chain.
+    invariant is_chain(joined) and is_permutation(joined + loose, stamps)
 
     joined.push(loose.remove(next))
   }
@@ -74,10 +74,7 @@ pub proof fn holds_together(block: Block, lifted: [Placed], index: Int) {
   claim every i in 0..=index { lifted.has(block.stamps[i]) }
   decreases index
 
-  if index > 0 {
-    holds_together(block, lifted, index - 1)
-    prove touches_any(block.stamps[index], block.stamps[..index])
-  }
+  if index > 0 { holds_together(block, lifted, index - 1) }
 }
 
 // In cents.

@@ -49,18 +49,12 @@ spec fn copies_among(serial: Int, stamps: [Placed]) -> Int {
 pub fn Game.new(seed: u32) -> Game {
   var land = Country(), tray = List<Stamp>(), issued: Size = 0
   for placed in opening.island {
-    invariant issued == land.stamps.size
-    invariant every serial: Int {
-      copies_among(serial, land.stamps) == if 0 <= serial < issued { 1 } else { 0 }
-    }
-
     numbered = Placed { ..placed, stamp: Stamp { ..placed.stamp, serial: issued } }
     if not land.stick(numbered) { panic("the opening island doesn't fit together") }
     issued += 1
   }
 
   for slot in 0..tray_size {
-    invariant tray.size == slot and issued == land.stamps.size + slot
     invariant every serial: Int {
       copies(serial, tray, land, []) == if 0 <= serial < issued { 1 } else { 0 }
     }
@@ -81,7 +75,6 @@ pub fn Game.stick(edit self, slot: Slot, turns: Int, spot: Spot) -> Bool {
   claim every other in 0..tray_size { other == slot or @tray[other] == (old @tray)[other] }
 
   proof next_serial_is_new(self)
-  prove stuck.stamp.serial == @tray[slot].serial
   wishes = @desk().flat_map(number => letters[number].wishes + [letters[number].postscript])
   if not @country.stick(Placed { spot, stamp: @tray[slot].turned(turns) }) { return false }
   var rng = random.stream(@seed, @issued)
@@ -92,8 +85,6 @@ pub fn Game.stick(edit self, slot: Slot, turns: Int, spot: Spot) -> Bool {
 
 proof fn next_serial_is_new(game: Game) {
   claim copies(game.issued, game.tray, game.country, game.album) == 0
-
-  prove every parcel in game.album { copies_among(game.issued, parcel.block.stamps) == 0 }
 }
 
 // The parcel that this tear would make, without mailing it.
