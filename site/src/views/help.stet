@@ -30,7 +30,7 @@ pub view Help(on.close) {
     </p>
     <p>
       <b>"Mail. "</b>
-      "The piece must be joined along its edges, and its face values must cover the postage. " "The scene earns a star, and the P.S. and exact postage earn one each. To trim a coast, send any piece home."
+      "The piece must be joined along its edges, and its face values must cover the postage. The scene earns a star, and the P.S. and exact postage earn one each. To trim a coast, send any piece home."
     </p>
     <figure>
       <Specimen stamps={lakeside} label="A whole lake with a station beside it"/>
