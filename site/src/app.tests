@@ -12,6 +12,19 @@ test "the opening island is drawn, with its face values and landmarks" {
   expect tab.count(css(`use[href="#sprite-station"]`)) == 1
 }
 
+test "each kind of ground, river and railway is drawn on the stamps that have it" {
+  tab = open_tab("/")
+  for (drawing, values) in [
+    (".ground-forest", "3¢ 1¢ 1¢ 1¢ 4¢ 2¢ 3¢"),
+    (".ground-town", "4¢ 1¢ 2¢ 5¢"),
+    (".ground-lake", "2¢ 3¢ 1¢"),
+    (".river[d^=M]", "1¢ 4¢ 2¢"),
+    (".rails[d^=M]", "2¢ 1¢ 1¢ 5¢"),
+  ] {
+    expect tab.texts(css(".land .stamp:has({drawing}) text")).join(" ") == values
+  }
+}
+
 test "an empty album has a place for every scene" {
   tab = open_tab("/")
   tab.click("Album")
@@ -31,6 +44,7 @@ test "the album holds every stamp that has left the country" {
   tab.click("Album")
   expect tab.texts(css(".ledger dd")) == ["18", "9", "4", "5"]
   expect tab.texts(css(".contents")) == ["3 stamps, 7¢, to Pip Halloran, aged 8"]
+  expect tab.texts(css("figure .stars")) == ["★★★"]
   expect tab.texts(css("figure .stamp text")).sorted() == ["1¢", "2¢", "4¢"]
   expect tab.is_visible("Sent home") and tab.texts(css(".keepsakes text")) == ["5¢"]
   expect tab.is_visible("1 of 18 letters answered") and tab.is_visible("★ 3 of 54")

@@ -69,3 +69,12 @@ test "rivers that run side by side aren't one river" {
     """)
   expect Wish.runs(:river, 2).progress(rivers).have == 1
 }
+
+test "a lake doesn't reach across a strait" {
+  shores = sketch("""
+    .   L   L   .
+      1       1
+    .   .   .   .
+    """)
+  expect patches(shores, :lake).size == 2
+}
