@@ -47,6 +47,60 @@ test "a forest that runs into the sea isn't whole" {
   expect not Wish.whole(:forest).is_met(all_of(valley))
 }
 
+test "a lake that the tear cuts isn't vast, however many stamps it crosses" {
+  lake = """
+    .   .   .   .   .   .
+      1   1   1   1   1
+    .   L   L   L   L   .
+      1   1   1   1   1
+    .   .   .   .   .   .
+    """
+  wish = Wish.vast(:lake, 8)
+  expect wish.progress(all_of(lake)).have == 10
+  expect wish.progress(piece(lake, [0, 1, 2, 3, 4, 5, 6, 7, 8])).have == 0
+}
+
+test "only whole lakes count toward several" {
+  lakes = """
+    .   .   .   .   .
+      1   1   1   1
+    .   L   .   L   .
+      1   1   1   1
+    .   .   .   .   .
+    """
+  wish = Wish.several(:lake, 2)
+  expect wish.is_met(all_of(lakes))
+  expect wish.progress(piece(lakes, [0, 1, 2, 3, 4, 5, 6])).have == 1
+  expect wish.progress(piece(lakes, [0, 1, 2, 3])).have == 0
+}
+
+test "a landmark is beside a lake across an edge, but not across a corner" {
+  shore = all_of("""
+    .   .   .   .
+      1   1   1c
+    .   L   .   .
+      1   1   1
+    .   .   .   .
+      1x  1   1s
+    .   .   .   .
+    """)
+  expect Wish.beside(:castle, :lake).is_met(shore)
+  expect Wish.beside(:windmill, :lake).is_met(shore)
+  expect not Wish.beside(:station, :lake).is_met(shore)
+}
+
+test "a station beside a cut lake doesn't count, even if another lake is whole" {
+  lakes = all_of("""
+    .   .   .   .   .
+      1   1   1   1s
+    .   L   .   .   L
+      1   1   1   1
+    .   .   .   .   .
+    """)
+  expect Wish.whole(:lake).is_met(lakes)
+  expect not Wish.beside(:station, :lake).is_met(lakes)
+}
+
 test "lakes join along a side, but not across a diagonal" {
   lakes = all_of("""
     .   .   .   .   .
