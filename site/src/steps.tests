@@ -65,3 +65,8 @@ pub fn open_saved(saved: Game) -> BrowserTab {
   tab.reload()
   tab
 }
+
+pub fn saved_game(tab: BrowserTab) -> Game {
+  text = tab.stored(:local, "game") else panic("nothing has been saved")
+  json.try_decode<Game>(text) else panic("the save can't be read")
+}
