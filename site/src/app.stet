@@ -3,6 +3,7 @@ import widgets/tabs
 import widgets/toasts
 import ./state/keys
 import ./state/mailing
+import ./state/play
 import ./views/album { Album }
 import ./views/letters { Letters }
 import ./views/map { CountryMap }
@@ -11,6 +12,17 @@ import ./views/reply { Reply }
 import ./views/scales { Scales }
 import ./views/sprites { Sprites }
 import ./views/tray { Tray }
+
+// Only sticking, mailing, Undo and a fresh start ever change the saved game.
+claim never uses Storage.set except [play.stick, play.mail, play.take_back, play.start_over]
+
+// A tear on the map mails nothing. That takes a button on a letter, or beside the scales.
+claim never uses play.mail except [Letters, Scales]
+
+// Nobody loses a country without saying yes to that very question.
+claim before play.start_over() {
+  any dialog.confirm(title: question) returned true { question == "Found a new country?" }
+}
 
 var room = Room.country
 
