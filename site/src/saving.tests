@@ -1,0 +1,126 @@
+// The claims in app.stet say who may save. This checks what they save, in two tabs that share a
+// game.
+import random { Rng }
+import test_tabs { BrowserTab, open_tab, wait }
+import ./rules/game { Game, Slot, tray_size }
+import ./steps { click_spots, map, open_saved, press_all, saved_game, stamps_on_map, trace_through }
+
+with test_tabs
+
+// A `choice` picks among the spots that the step could use.
+type Step =
+  | stick(Slot, choice: u8)
+  | send_home(choice: u8)
+  | take_back
+  | start_over
+  | reload
+  | idle(Pastime)
+
+type Pastime = turn_a_stamp | tear | read_the_help | cancel_starting_over | escape_starting_over
+type Turn { step: Step, in_second_tab: Bool }
+
+fn pass_time(tab: BrowserTab, pastime: Pastime) {
+  match pastime {
+    :turn_a_stamp => press_all(tab, "2 right r r 3 escape")
+    :tear => if saved_game(tab).country.stamps.first() is some(placed) {
+      (x, y) = (Int(placed.spot.x), Int(placed.spot.y))
+      trace_through(tab, [(x, y), (x + 1, y), (x + 1, y + 1), (x, y + 1), (x, y)])
+      tab.click("Mend")
+    }
+    :read_the_help => click_all(tab, ["How to play", "Close"])
+    :cancel_starting_over => click_all(tab, ["Album", "Found a new country", "Cancel", "Country"])
+    :escape_starting_over => {
+      click_all(tab, ["Album", "Found a new country"])
+      tab.press("escape")
+      tab.click("Country")
+    }
+  }
+}
+
+fn click_all(tab: BrowserTab, labels: [Str]) {
+  for label in labels { tab.click(label) }
+}
+
+fn play(session: [Turn]) {
+  var expected = Game(1)
+  tabs = [open_saved(expected), open_tab("/")]
+  var histories = [List<Game>(), List<Game>()]
+  for turn in session {
+    (mine, other) = if turn.in_second_tab { (1, 0) } else { (0, 1) }
+    tab = tabs[mine]
+    before = copy expected
+    match turn.step {
+      :stick(slot, choice) => {
+        offers = before.country.spots_for(before.tray[slot])
+        spot = offers[choice % offers.size]
+        tab.press("{slot + 1}")
+        wait(400ms)  // The map glides to take in the offers.
+        click_spots(tab, [(spot.x, spot.y)])
+        turns = before.country.turns_to_fit(before.tray[slot], spot) else panic("it was offered")
+        expect expected.stick(slot, turns, spot)
+        histories[mine].push(before)
+      }
+      :send_home(choice) => {
+        spot = before.country.stamps[choice % before.country.stamps.size].spot
+        click_spots(tab, [(spot.x, spot.y)])
+        tab.click("Send home")
+        wait(10s)  // Its toast covers part of the map until it fades.
+        expected.mail([spot], :home)
+        histories[mine].push(before)
+      }
+      :take_back => {
+        tab.press_in(map, "ctrl+z")
+        if histories[mine].pop() is some(earlier) { expected = earlier }
+      }
+      :start_over => {
+        click_all(tab, ["Album", "Found a new country", "Start over"])
+        expected = saved_game(tab)  // Its seed is random.
+        expect expected.album.is_empty() and expected.country == Game(1).country
+        histories[mine].clear()
+      }
+      :reload => {
+        tab.reload()
+        histories[mine].clear()
+      }
+      :idle(pastime) => pass_time(tab, pastime)
+    }
+
+    if expected != before { histories[other].clear() }
+    wait(400ms)
+    for i, each_tab in tabs {
+      expect saved_game(each_tab) == expected
+      expect stamps_on_map(each_tab) == expected.country.stamps.size
+      expect each_tab.is_disabled("Undo") == histories[i].is_empty()
+    }
+  }
+}
+
+test "nothing but a move changes the saved game, or what Undo takes back" {
+  set_time_limit(2m)
+  steps = [Step.stick(0, 0)].list() + Pastime.all.map(it => Step.idle(it)) + [Step.take_back]
+  play(steps.map(step => Turn { step, in_second_tab: false }))
+}
+
+// Moves are the likeliest, so that there's usually something to undo.
+fn any_step(edit rng: Rng) -> Step {
+  match rng.below(14) {
+    0..=4 => :stick(Slot(rng.below(tray_size)), u8(rng.below(256)))
+    5..=6 => :send_home(u8(rng.below(256)))
+    7..=10 => :take_back
+    11 => :start_over
+    12 => :reload
+    else => :idle(Pastime.all[rng.below(Pastime.all.size)])
+  }
+}
+
+// Chromium would take minutes over generated sessions, so these are a few long ones.
+test "two tabs save the same game as the rules would, move for move" {
+  set_time_limit(5m)
+  var rng = random.new(each(1..=3)), session = List<Turn>(), in_second_tab = false
+  for _ in 0..40 {
+    if rng.chance(0.25) { in_second_tab = not in_second_tab }
+    session.push(Turn { step: any_step(edit rng), in_second_tab })
+  }
+
+  play(session)
+}
