@@ -1,5 +1,5 @@
 // Finds the lakes, woods, towns, rivers and railways among some stamps, looking at no others.
-import ./grid { Corner, Crossing, Spot }
+import ./grid { Corner, Crossing, Side, Spot }
 import ./stamp { Placed, Terrain, Way }
 
 // A patch is whole if it doesn't run off an edge of the stamps that were surveyed.
@@ -38,6 +38,19 @@ pub fn Patch.is_beside(self, spot: Spot) -> Bool {
 
 // The stamps of each unbroken river or railway, with its branches.
 pub fn routes(stamps: [Placed], way: Way) -> List<List<Placed>> {
+  // Each stamp that shows the way is on just one route.
+  claim is_permutation(result.flat_map(it => it), stamps.filter(it => it.stamp.sides.has(way)))
+
+  // A route has no gap, and never runs on into another.
+  claim every route in result { is_unbroken(route, way) }
+  claim every later in 0..result.size {
+    every earlier in 0..later {
+      every a in result[earlier] {
+        every b in result[later] { not runs_on(way, a, b) }
+      }
+    }
+  }
+
   clusters(
     stamps.filter(placed => placed.stamp.sides.has(way)),
     (a, b) => a.spot.touches(b.spot)
@@ -45,12 +58,54 @@ pub fn routes(stamps: [Placed], way: Way) -> List<List<Placed>> {
   )
 }
 
+// The way leaves one stamp by the edge that it shares with the other.
+spec fn runs_on(way: Way, from: Placed, to: Placed) -> Bool {
+  any side: Side {
+    from.stamp.way(side) == way
+      and from.spot.x + side.dx == to.spot.x
+      and from.spot.y + side.dy == to.spot.y
+  }
+}
+
+spec fn is_unbroken(route: [Placed], way: Way) -> Bool {
+  every later in 1..route.size {
+    any earlier in 0..later { runs_on(way, route[earlier], route[later]) }
+  }
+}
+
 // Sorts the items into groups, within which each can be reached from any other by links.
-pub fn clusters<T: Copy>(items: [T], are_linked: fn(T, T) -> Bool) -> List<List<T>> {
+pub fn clusters<T: Copy + Equal>(items: [T], are_linked: fn(T, T) -> Bool) -> List<List<T>> {
+  // No item is lost or copied.
+  claim is_permutation(result.flat_map(it => it), items)
+
+  // Each item after a group's first is linked to an earlier one.
+  claim every group in result { is_chain(group, are_linked) }
+
+  // No link leads from a group to a later one.
+  claim every later in 0..result.size {
+    every earlier in 0..later { are_apart(result[earlier], result[later], are_linked) }
+  }
+
   var groups = List<List<T>>(), waiting = items.reversed()
   while waiting.pop() is some(first) {
+    invariant is_permutation(groups.flat_map(it => it) + waiting, items)
+    invariant every done in groups {
+      is_chain(done, are_linked) and are_apart(done, waiting, are_linked)
+    }
+
+    invariant every later in 0..groups.size {
+      every earlier in 0..later { are_apart(groups[earlier], groups[later], are_linked) }
+    }
+
     var group: List<T> = [first], searched = 0
     while searched < group.size {
+      invariant 0 <= searched <= group.size
+      invariant is_permutation(groups.flat_map(it => it) + group + waiting, items)
+      invariant is_chain(group, are_linked) and are_apart(group[..searched], waiting, are_linked)
+      invariant every done in groups {
+        are_apart(done, group, are_linked) and are_apart(done, waiting, are_linked)
+      }
+
       match waiting.find_where(item => are_linked(group[searched], item)) {
         some(index) => group.push(waiting.remove(index))
         none => searched += 1
@@ -61,4 +116,16 @@ pub fn clusters<T: Copy>(items: [T], are_linked: fn(T, T) -> Bool) -> List<List<
   }
 
   groups
+}
+
+pub spec fn is_chain<T>(group: [T], are_linked: fn(T, T) -> Bool) -> Bool {
+  group.size > 0 and every later in 1..group.size {
+    any earlier in 0..later { are_linked(group[earlier], group[later]) }
+  }
+}
+
+pub spec fn are_apart<T>(one: [T], other: [T], are_linked: fn(T, T) -> Bool) -> Bool {
+  every a in one {
+    every b in other { not are_linked(a, b) }
+  }
 }
