@@ -6,7 +6,7 @@ import ./game { Game, Slot }
 import ./grid { Side, Spot }
 import ./post { Address, wrap }
 import ./stamp { Placed }
-import ./survey { clusters }
+import ./clusters { clusters }
 
 const crowded = 60
 

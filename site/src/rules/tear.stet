@@ -1,7 +1,7 @@
 // A tear is traced from crossing to crossing along the perforations, until a piece comes loose.
 import ../art/point { Point, encloses, top_left }
 import ./grid { Crossing, Side, Spot }
-import ./survey { clusters }
+import ./clusters { clusters }
 
 pub type Tear { pub readonly trail: List<Crossing> = [], pub readonly piece: List<Spot> = [] }
   // A tear never cuts across a stamp.
