@@ -25,11 +25,59 @@ pub type Wish =
 pub data Progress { have: Int, need: Int }
 
 pub fn Wish.is_met(self, block: Block) -> Bool {
+  claim self == :ring or result == is_granted(self, block.stamps)
+
   progress = @progress(block)
   progress.have >= progress.need
 }
 
+// What each wish asks for. survey.stet proves what the patches and the routes are.
+spec fn is_granted(wish: Wish, stamps: [Placed]) -> Bool {
+  match wish {
+    :shows(terrain, size) => stamps.count(it => it.stamp.corners.has(terrain)) >= size
+    :whole(terrain) => any patch in patches(stamps, terrain) { patch.is_whole }
+    :vast(terrain, size) => size <= 0
+      or any patch in patches(stamps, terrain) { patch.is_whole and patch.stamps.size >= size }
+    :several(terrain, count) => patches(stamps, terrain).count(patch => patch.is_whole) >= count
+    :beside(landmark, terrain) => is_beside_a_whole(stamps, landmark, terrain)
+    :runs(way, size) => size <= 0 or any route in routes(stamps, way) { route.size >= size }
+    :sights(landmark, count) => sightings(stamps, landmark) >= count
+    :line_with(count) => count <= 0
+      or any line in routes(stamps, :railway) { sightings(line, :station) >= count }
+    :no_terrain(terrain) => every it in stamps { not it.stamp.corners.has(terrain) }
+    :no_way(way) => every it in stamps { not it.stamp.sides.has(way) }
+    :at_most(size) => stamps.size <= size
+    :strip(size) => size <= 0 or (stamps.size >= size and are_in_line(stamps))
+    :ring => false  // The claims leave this one out, and judging.tests says what it means.
+    :face_values(count) => Set.of(stamps.map(it => it.stamp.value)).size >= count
+  }
+}
+
+spec fn is_beside_a_whole(stamps: [Placed], landmark: Landmark, terrain: Terrain) -> Bool {
+  any patch in patches(stamps, terrain) {
+    patch.is_whole
+      and any it in stamps { it.stamp.landmark == landmark and patch.is_beside(it.spot) }
+  }
+}
+
+spec fn sightings(stamps: [Placed], landmark: Landmark) -> Int {
+  stamps.count(it => it.stamp.landmark == landmark)
+}
+
+spec fn are_in_line(stamps: [Placed]) -> Bool {
+  (every a in stamps {
+    every b in stamps { a.spot.x == b.spot.x }
+  })
+    or every a in stamps {
+      every b in stamps { a.spot.y == b.spot.y }
+    }
+}
+
 pub fn Wish.progress(self, block: Block) -> Progress {
+  claim self == :ring or (result.have >= result.need) == is_granted(self, block.stamps) by {
+    cases self
+  }
+
   stamps = block.stamps
   (have, need) = match self {
     :shows(terrain, size) => (stamps.count(placed => placed.stamp.corners.has(terrain)), size)
@@ -56,22 +104,37 @@ fn yes_or_no(is_so: Bool) -> (Int, Int) {
   (if is_so { 1 } else { 0 }, 1)
 }
 
-fn most<T>(items: [T], measure: fn(T) -> Int) -> Int { items.map(measure).max() else 0 }
+fn most<T>(items: [T], measure: fn(T) -> Int) -> Int {
+  claim every item in items { measure(item) <= result }
+  claim if items.is_empty() {
+    result == 0
+  } else {
+    any item in items { measure(item) == result }
+  }
+
+  items.map(measure).max() else 0
+}
 
 fn whole_patches(stamps: [Placed], terrain: Terrain) -> List<Patch> {
   patches(stamps, terrain).filter(patch => patch.is_whole)
 }
 
 fn spots_with(stamps: [Placed], landmark: Landmark) -> List<Spot> {
+  claim result.size == sightings(stamps, landmark)
+
   stamps.filter(placed => placed.stamp.landmark == landmark).map(placed => placed.spot)
 }
 
 fn stands_beside(stamps: [Placed], landmark: Landmark, terrain: Terrain) -> Bool {
+  claim result == is_beside_a_whole(stamps, landmark, terrain)
+
   spots = spots_with(stamps, landmark)
   whole_patches(stamps, terrain).any(patch => spots.any(spot => patch.is_beside(spot)))
 }
 
 fn is_straight(stamps: [Placed]) -> Bool {
+  claim result == are_in_line(stamps)
+
   stamps.all(placed => placed.spot.x == stamps[0].spot.x)
     or stamps.all(placed => placed.spot.y == stamps[0].spot.y)
 }
