@@ -47,23 +47,26 @@ pub fn Tear.other_side(self, land: [Spot]) -> List<Spot> {
 // A loop frees what's inside it. A tear from coast to coast frees the side that it curls around, or
 // the smaller side if it's straight.
 fn freed_by(trail: [Crossing], land: [Spot]) -> List<Spot> {
-  looped = within(longest_loop(trail), land)
-  if not looped.is_empty() { return looped }
+  // The longest loop may have nothing in it, if it's out at sea or goes round twice.
+  for (start, end) in loops_longest_first(trail) {
+    looped = within(trail[start..end], land)
+    if not looped.is_empty() { return looped }
+  }
+
   parts = clusters(land, (a, b) => a.touches(b) and not runs_between(trail, a, b))
   loose =
     parts.filter(part => land.any(spot => not part.has(spot) and part.any(it => it.touches(spot))))
   loose.max_by(part => (within(trail, part).size * 100 / part.size, -part.size)) else []
 }
 
-fn longest_loop(trail: [Crossing]) -> [Crossing] {
-  var start = 0, end = 0
-  for i, crossing in trail {
-    if trail.find_last(crossing) is some(again) and again - i > end - start {
-      (start, end) = (i, again)
-    }
+// Each loop is the positions in the trail of two visits to one crossing.
+fn loops_longest_first(trail: [Crossing]) -> List<(Int, Int)> {
+  var loops = List<(Int, Int)>()
+  for start, crossing in trail {
+    if trail.find_last(crossing) is some(end) and end > start { loops.push((start, end)) }
   }
 
-  trail[start..end]
+  loops.sorted_by(((start, end)) => start - end)
 }
 
 fn within(outline: [Crossing], spots: [Spot]) -> List<Spot> {

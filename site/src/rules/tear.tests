@@ -29,6 +29,26 @@ test "a loop frees its inside, even if it overshoots" {
   expect piece_of(traced([(1, 1), (2, 1), (2, 2), (1, 2), (1, 0)])) == [(1, 1)]
 }
 
+test "a loop that's traced twice still frees its inside" {
+  round = [(2, 0), (2, 3), (0, 3), (0, 0)]
+  expect traced([(0, 0)].list() + round + round).piece == land.filter(it => it.x < 2)
+}
+
+test "a loop around the islet frees it, though a longer one goes round nothing but sea" {
+  tear = traced([(8, 8), (9, 8), (9, 9), (8, 9), (8, 2), (11, 2), (11, 5), (7, 5)])
+  expect piece_of(tear) == [(8, 8)]
+}
+
+test "a figure of eight frees both of its halves" {
+  expect piece_of(traced([(0, 0), (1, 0), (1, 2), (2, 2), (2, 1), (0, 1), (0, 0)]))
+    == [(0, 0), (1, 1)]
+}
+
+test "a loop within a loop leaves a hole" {
+  tear = traced([(1, 0), (3, 0), (3, 3), (0, 3), (0, 1), (2, 1), (2, 2), (1, 2), (1, 0)])
+  expect piece_of(tear) == [(0, 1), (0, 2), (1, 0), (1, 2), (2, 0), (2, 1), (2, 2)]
+}
+
 test "nothing comes loose from a tear that stops short, follows the coast or is taken back" {
   expect traced([(1, 0), (1, 2)]).piece.is_empty()
   expect traced([(0, 0), (3, 0), (3, 3)]).piece.is_empty()
