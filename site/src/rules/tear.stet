@@ -3,6 +3,8 @@ import ../art/point { Point, encloses, top_left }
 import ./grid { Crossing, Side, Spot }
 import ./clusters { clusters }
 
+part proofs/tear
+
 pub type Tear { pub readonly trail: List<Crossing> = [], pub readonly piece: List<Spot> = [] }
   // A tear never cuts across a stamp.
   claim every i in 1..@trail.size { @trail[i - 1].steps_to(@trail[i]) == 1 }
@@ -12,9 +14,28 @@ pub fn Tear.new() -> Tear { Tear {} }
 // Tears on as far as the target. Going back the same way mends the tear.
 pub fn Tear.trace(edit self, target: Crossing, land: [Spot]) {
   claim @trail.last() == target
+  claim is_torn_loose(@piece, @trail, land)
 
   while @trail.last() != target { @step_toward(target) }
   @piece = freed_by(@trail, land)
+}
+
+// The piece is all land, and the trail runs along every edge between it and the land that stays.
+pub spec fn is_torn_loose(piece: [Spot], trail: [Crossing], land: [Spot]) -> Bool {
+  every a in piece {
+    land.has(a) and every b in land {
+      if a.touches(b) and not piece.has(b) { is_torn_between(trail, a, b) }
+    }
+  }
+}
+
+spec fn is_torn_between(trail: [Crossing], a: Spot, b: Spot) -> Bool {
+  any i in 1..trail.size { is_edge_between(trail[i - 1], trail[i], a, b) }
+}
+
+// The middle of the step is halfway between the middles of the stamps.
+spec fn is_edge_between(from: Crossing, to: Crossing, a: Spot, b: Spot) -> Bool {
+  from.x + to.x == a.x + b.x + 1 and from.y + to.y == a.y + b.y + 1
 }
 
 fn Tear.step_toward(edit self, target: Crossing) {
@@ -31,6 +52,8 @@ fn Tear.step_toward(edit self, target: Crossing) {
 
 // Adds one stamp to the piece, or takes it out. The trail no longer describes the piece after that.
 pub fn Tear.toggle(edit self, spot: Spot) {
+  claim every it: Spot { @piece.has(it) == ((old @piece).has(it) != (it == spot)) }
+
   @trail.clear()
   if @piece.has(spot) { @piece.retain(other => other != spot) } else { @piece.push(spot) }
 }
@@ -47,13 +70,21 @@ pub fn Tear.other_side(self, land: [Spot]) -> List<Spot> {
 // A loop frees what's inside it. A tear from coast to coast frees the side that it curls around, or
 // the smaller side if it's straight.
 fn freed_by(trail: [Crossing], land: [Spot]) -> List<Spot> {
+  proved require follows_perforations(trail)
+  claim is_torn_loose(result, trail, land)
+
   // The longest loop may have nothing in it, if it's out at sea or goes round twice.
   for (start, end) in loops_longest_first(trail) {
-    looped = within(trail[start..end], land)
+    looped = land.filter(spot => passes_east_of(trail, start, end, spot) % 2 == 1)
+    proof loop_tears_loose(trail, start, end, looped, land)
     if not looped.is_empty() { return looped }
   }
 
   parts = clusters(land, (a, b) => a.touches(b) and not runs_between(trail, a, b))
+  prove every part in parts { is_torn_loose(part, trail, land) } by {
+    parts_are_loose(parts, trail, land)
+  }
+
   loose =
     parts.filter(part => land.any(spot => not part.has(spot) and part.any(it => it.touches(spot))))
   loose.max_by(part => (within(trail, part).size * 100 / part.size, -part.size)) else []
@@ -61,6 +92,10 @@ fn freed_by(trail: [Crossing], land: [Spot]) -> List<Spot> {
 
 // Each loop is the positions in the trail of two visits to one crossing.
 fn loops_longest_first(trail: [Crossing]) -> List<(Int, Int)> {
+  claim every (start, end) in result {
+    0 <= start < end < trail.size and trail[start] == trail[end]
+  }
+
   var loops = List<(Int, Int)>()
   for start, crossing in trail {
     if trail.find_last(crossing) is some(end) and end > start { loops.push((start, end)) }
@@ -69,12 +104,33 @@ fn loops_longest_first(trail: [Crossing]) -> List<(Int, Int)> {
   loops.sorted_by(((start, end)) => start - end)
 }
 
+// A loop passes due east of a spot that's inside it an odd number of times.
+fn passes_east_of(trail: [Crossing], start: Int, end: Int, spot: Spot) -> Int {
+  proved require 0 <= start <= end < trail.size
+  claim result == passes(trail, start, end, spot)
+
+  var count = 0
+  for i in start..end {
+    invariant count == passes(trail, start, i, spot)
+
+    if is_due_east(trail[i], trail[i + 1], spot) { count += 1 }
+  }
+
+  count
+}
+
+fn is_due_east(from: Crossing, to: Crossing, spot: Spot) -> Bool {
+  from.x > spot.x and (from.y > spot.y) != (to.y > spot.y)
+}
+
 fn within(outline: [Crossing], spots: [Spot]) -> List<Spot> {
   corners = outline.map(crossing => Point.of(crossing))
   spots.filter(spot => encloses(corners, top_left(spot).plus(Point(50.0, 50.0))))
 }
 
 fn runs_between(trail: [Crossing], a: Spot, b: Spot) -> Bool {
+  claim if follows_perforations(trail) and a.touches(b) { result == is_torn_between(trail, a, b) }
+
   side = Side.all.first_where(it => a.beyond(it) == b) else return false
   ends = [a.crossing(side.start()), a.crossing(side.end())]
   any i in 1..trail.size { ends.has(trail[i - 1]) and ends.has(trail[i]) }
