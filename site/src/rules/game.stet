@@ -143,6 +143,15 @@ const letter_numbers: List<LetterNumber> =
 // The letters that can be answered now. Once all have been, those short of stars come round again,
 // starting with whoever has waited longest.
 pub fn Game.desk(self) -> List<LetterNumber> {
+  // A collector who has given three stars never writes again, and until all have, someone does.
+  claim every number in result { @stars_from(number) < 3 }
+  claim result.is_empty() == every number: LetterNumber { @stars_from(number) == 3 }
+
+  // Nobody writes twice while a letter is unanswered.
+  claim if any number: LetterNumber { @stars_from(number) == 0 } {
+    every number in result { @stars_from(number) == 0 }
+  }
+
   var waiting = @unanswered()
   if waiting.is_empty() {
     waiting = letter_numbers.filter(number => @stars_from(number) < most_stars)
@@ -160,6 +169,14 @@ pub fn Game.unanswered(self) -> List<LetterNumber> {
 
 // Only a collector's best scene counts.
 pub fn Game.stars_from(self, number: LetterNumber) -> Int {
+  claim 0 <= result <= 3
+  claim every parcel in @album {
+    if parcel.to == :collector(number) { parcel.stars() <= result }
+  }
+
+  claim result == 0
+    or any parcel in @album { parcel.to == :collector(number) and parcel.stars() == result }
+
   @album.map(parcel => if parcel.to == :collector(number) { parcel.stars() } else { 0 }).max()
     else 0
 }

@@ -53,6 +53,13 @@ pub fn wrap(torn: [Placed], to: Address) -> Parcel fails Refusal {
 
   claim if succeeds { result.to == to and result.due == to.postage() }
 
+  // Nobody is sent a scene that lacks what their letter asked for, or is short of its postage.
+  claim if succeeds and to is :collector(number) {
+    result.due == letters[number].postage
+      and result.grants_postscript == letters[number].postscript.is_met(result.block)
+      and every wish in letters[number].wishes { wish.is_met(result.block) }
+  }
+
   if torn.is_empty() { fail Refusal.nothing_torn }
   block = Block.of(torn) else fail Refusal.in_pieces
   if not to.wishes().all(wish => wish.is_met(block)) { fail Refusal.wish_unmet }
@@ -66,6 +73,15 @@ pub fn Parcel.is_exact(self) -> Bool { @block.postage() == @due }
 
 // A collector gives one star for the scene, one for the postscript and one for exact postage.
 pub fn Parcel.stars(self) -> Int {
+  spec for_postscript = if @grants_postscript { 1 } else { 0 }
+  spec for_postage = if @block.stamps.sum(placed => Int(placed.stamp.value)) == @due {
+    1
+  } else {
+    0
+  }
+
+  claim result == if @to == :home { 0 } else { 1 + for_postscript + for_postage }
+
   if @to == :home { return 0 }
   1 + [@grants_postscript, @is_exact()].count(is_earned => is_earned)
 }
