@@ -1,8 +1,6 @@
 import test_tabs { css, open_tab, wait }
 import ./rules/robot
-import ./steps {
-  choose_river, click_spots, launch_sailboat, mail_and_return, mail_to_pip, pocket, stamps_on_map,
-}
+import ./steps { choose_river, click_spots, launch_sailboat, mail_to_pip, pocket, stamps_on_map }
 
 with test_tabs
 
@@ -46,7 +44,10 @@ test "the right scene waits until it's in one piece and covers the postage" {
   click_spots(tab, [(5, 5)])
   expect tab.texts(css("#letter-2 button:disabled")) == ["Not in one piece"]
   click_spots(tab, [(5, 4)])
-  mail_and_return(tab, "Mail to Dr. Anselm Voss")
+  tab.click("Mail to Dr. Anselm Voss")
+  wait(1s)
+  expect tab.texts(css("dialog .earned")) == ["The scene"]
+  tab.click("Back to the country")
   expect stamps_on_map(tab) == 7
 }
 
@@ -80,4 +81,16 @@ test "the last answer completes the album" {
   tab.click("Back to the country")
   tab.click("Album")
   expect tab.is_visible("The Complete Album") and tab.count(css("figure")) == 18
+}
+
+test "a second answer to a letter isn't another finale" {
+  set_time_limit(2m)
+  var finished = robot.played(6, 18)
+  answer = robot.play_to_answer(edit finished)
+  tab = steps.open_saved(finished)
+  click_spots(tab, answer.piece.map(spot => (Int(spot.x), Int(spot.y))))
+  :collector(number) = answer.to else panic("the robot answers only collectors")
+  tab.click(css("#letter-{number} button"))
+  wait(1s)
+  expect tab.is_visible("Back to the country") and tab.count(css(".finale")) == 0
 }

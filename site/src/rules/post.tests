@@ -23,6 +23,7 @@ test "the postscript and exact postage each earn a star" {
   expect wrap(river[0..3], pip).stars() == 3
 }
 
-test "any one stamp can go home, for no stars" (placed: Placed) {
+test "any one stamp can go home, for 1¢ and no stars" (placed: Placed) {
   expect wrap([placed], :home).stars() == 0
+  expect wrap([placed], :home).due == 1
 }

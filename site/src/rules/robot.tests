@@ -111,6 +111,10 @@ test "a collector's second scene joins the album, and only the better one counts
   both = again.album.filter(parcel => parcel.to == latest.to).map(parcel => parcel.stars())
   expect both.size == 2
   expect again.stars() == again.album.sum(parcel => parcel.stars()) - min(both[0], both[1])
+
+  // That collector is still short of stars, but has now waited the least.
+  expect both.max() != 3
+  expect again.desk().size == 3 and not again.desk().any(number => latest.to == :collector(number))
 }
 
 test "every letter can be answered, and then those short of stars come round again" {

@@ -25,6 +25,15 @@ test "a curled tear frees what it curls around, even if that's the larger side" 
   expect traced([(0, 0), (2, 0), (2, 3), (0, 3)]).piece.size == 6
 }
 
+test "a tear that curls around most of the larger side frees all of it" {
+  expect traced([(1, 0), (2, 0), (2, 3), (0, 3)]).piece.size == 6
+}
+
+test "a stroke that skips crossings keeps close to its line" {
+  stairs = traced([(0, 0), (2, 2)]).trail.map(it => (it.x, it.y))
+  expect stairs == [(0, 0), (0, 1), (1, 1), (1, 2), (2, 2)]
+}
+
 test "a loop frees its inside, even if it overshoots" {
   expect piece_of(traced([(1, 1), (2, 1), (2, 2), (1, 2), (1, 0)])) == [(1, 1)]
 }
@@ -59,7 +68,7 @@ test "stamps can be added to a traced piece, and taken out" {
   var tear = traced([(2, 0), (2, 3)])
   tear.toggle(spot(2, 0))
   tear.toggle(spot(1, 1))
-  expect piece_of(tear) == [(1, 1), (2, 1), (2, 2)]
+  expect piece_of(tear) == [(1, 1), (2, 1), (2, 2)] and tear.trail.is_empty()
 }
 
 test "a loop around any rectangle frees just the land in it" (a: Spot, b: Spot) {

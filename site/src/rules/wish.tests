@@ -132,3 +132,21 @@ test "a lake doesn't reach across a strait" {
     """)
   expect patches(shores, :lake).size == 2
 }
+
+test Wish.describe {
+  :shows(:forest, 6)        => "6 stamps that show some forest"
+  :whole(:town)             => "A whole town"
+  :vast(:lake, 8)           => "A whole lake across 8 stamps"
+  :several(:lake, 2)        => "2 whole lakes"
+  :beside(:castle, :forest) => "A castle beside a whole forest"
+  :runs(:railway, 4)        => "One railway through 4 stamps"
+  :sights(:church, 1)       => "A church"
+  :sights(:church, 2)       => "2 churches"
+  :line_with(2)             => "2 stations on one railway"
+  :no_terrain(:town)        => "No town"
+  :no_way(:railway)         => "No railway"
+  :at_most(7)               => "No more than 7 stamps"
+  :strip(5)                 => "A straight strip of 5 or more"
+  :ring                     => "A ring of stamps around a hole"
+  :face_values(6)           => "6 different face values"
+}
