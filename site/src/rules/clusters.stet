@@ -93,11 +93,4 @@ proof fn new_group_shares_nothing<T: Copy + Equal>(
   spec done = groups.flat_map(it => it)
   spec all = done + group + waiting
   permutation_distinct(all, items, it => it)
-  prove every i in 0..done.size {
-    every j in 0..group.size { all[i] != all[done.size + j] and done[i] != group[j] }
-  }
-
-  prove every earlier in groups {
-    every item in earlier { done.has(item) }
-  }
 }

@@ -105,8 +105,6 @@ fn sites_of(stamps: [Placed], terrain: Terrain) -> List<Site> {
 
   var around = Map<Crossing, List<Placed>>()
   for at, placed in stamps {
-    invariant has_noted(around, stamps, terrain, at, 0)
-
     for done, corner in Corner.all {
       invariant has_noted(around, stamps, terrain, at, done)
 

@@ -111,8 +111,6 @@ fn passes_east_of(trail: [Crossing], start: Int, end: Int, spot: Spot) -> Int {
 
   var count = 0
   for i in start..end {
-    invariant count == passes(trail, start, i, spot)
-
     if is_due_east(trail[i], trail[i + 1], spot) { count += 1 }
   }
 

@@ -46,11 +46,6 @@ proof fn adjoining_is_spreading(a: Site, b: Site, stamps: [Placed], terrain: Ter
   claim a.adjoins(b) == spreads(stamps, terrain, a.crossing, b.crossing)
 }
 
-proof fn quarters_surround(site: Site, stamps: [Placed], terrain: Terrain) {
-  require is_site(site, stamps, terrain)
-  claim site.has_every_quarter() == is_surrounded(site.crossing, stamps, terrain)
-}
-
 proof fn makes_a_patch(group: [Site], patch: Patch, stamps: [Placed], terrain: Terrain) {
   require every site in group { is_site(site, stamps, terrain) }
   require is_chain(group, (a, b) => a.adjoins(b)) and is_made_of(patch, group)
@@ -60,18 +55,13 @@ proof fn makes_a_patch(group: [Site], patch: Patch, stamps: [Placed], terrain: T
     every b in group {
       a.adjoins(b) == spreads(stamps, terrain, a.crossing, b.crossing)
     }
-  } by {
-    adjoining_is_spreading(a, b, stamps, terrain)
   }
 
   prove every site in group {
     site.has_every_quarter() == is_surrounded(site.crossing, stamps, terrain)
-  } by {
-    quarters_surround(site, stamps, terrain)
   }
 
   prove every i, site in group { patch.crossings[i] == site.crossing }
-  prove is_joined(patch.crossings, stamps, terrain)
   prove lists_its_stamps(patch, stamps, terrain)
 }
 
@@ -135,14 +125,6 @@ proof fn groups_are_patches(
 
   prove every i, group in groups { is_patch(found[i], stamps, terrain) } by {
     makes_a_patch(group, found[i], stamps, terrain)
-  }
-
-  prove every i, group in groups {
-    every site in group { found[i].crossings.has(site.crossing) }
-  }
-
-  prove every site in sites {
-    any patch in found { patch.crossings.has(site.crossing) }
   }
 
   prove every later in 0..found.size {

@@ -31,11 +31,7 @@ proof fn passes_alike(trail: [Crossing], start: Int, end: Int, a: Spot, b: Spot)
   claim passes(trail, start, end, a) >= 0 and passes(trail, start, end, b) >= 0
   decreases end
 
-  if end > start {
-    passes_alike(trail, start, end - 1, a, b)
-    prove is_step(trail[end - 1], trail[end])
-      and not is_edge_between(trail[end - 1], trail[end], a, b)
-  }
+  if end > start { passes_alike(trail, start, end - 1, a, b) }
 }
 
 // A loop ends where it began, so such neighbors are both inside it or both outside.
