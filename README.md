@@ -21,29 +21,64 @@ It's written in Stet, whose pages are experimental, and it has been tried only i
 
 ## The rules, and what's proved
 
-These are proved of the code in site/src/rules, for every call that returns.
+These are proved of the code in site/src/rules, for every call that returns. Nothing proves that a
+call won't panic or hang.
 
-- **A mailed block is connected along edges,** and stamps are refused as "not in one piece" only if
-  they really do fall apart (block.stet).
+- **A mailed block is connected along edges,** and stamps fail to make a block only if there are
+  none, or they really do fall apart (block.stet).
 - **Its postage is the exact sum of its stamps,** and covers what's due (block.stet, post.stet).
 - **A request is judged only on what lies inside the tear.** A waiting collector takes a piece
-  exactly when it's connected, covers the postage and meets each wish (post.stet, game.stet). What a
-  wish means, such as when a lake is whole, is only tested.
+  exactly when it's connected, covers the postage and meets each wish (post.stet, game.stet).
+- **Each wish but the ring is met exactly when the piece has what it asks for** (wish.stet,
+  survey.stet). Its wording in the letter, and counts such as "1 of 3", are only tested.
+  - A lake, forest or town spreads along a stamp's side, but not across its diagonal. It's *whole*
+    if it fills all four stamps around each of its corners. Only whole ones count toward "2 whole
+    lakes", "across 8 stamps" or "beside".
+  - A landmark is *beside* one if it's on one of the same stamps, or shares an edge with one.
+  - *One river* or railway is all the stamps that it runs through, from edge to edge with no gap.
+- **A traced piece really is loose.** It's all land, and the tear runs along every edge between it
+  and the land that stays, however it winds or crosses itself (tear.stet). That a tear frees
+  anything, and which side, is only tested.
 - **Every stamp ends up in the country or the album.** Apart from the five that are waiting in the
   tray, each stamp that has been issued is in just one of the two. Sticking moves only the chosen
   stamp, and mailing only those inside the tear (game.stet).
 - **The picture is continuous.** No stamp lies on another, and neighbors show the same ground, river
-  or railway wherever they meet (stamp.stet, country.stet). Drawing that picture is only tested.
+  or railway wherever they meet (stamp.stet, country.stet). Drawing that picture is only tested, and
+  so are turning a stamp and when one may start an island.
+- **The scene, the P.S. and exact postage earn a star each,** and only a collector's best counts.
+  Nobody writes again while a letter is unanswered, or after giving three stars, and some letter is
+  waiting until all have (post.stet, game.stet). The order of the letters is only tested.
 
-The rest is only tested: which piece a traced tear frees, the stars and the order of the letters,
-the printer's designs, and everything on the page, including gestures, saving, and Undo, which puts
-back a whole earlier game. A robot plays three games to the end, which shows that every letter can
-be answered. It doesn't show that all 54 stars can be won.
+These hold of every handler on the page, if it behaves as Stet's model of pages says (app.stet).
+
+- **Only sticking, mailing, Undo and a fresh start change the saved game,** and only a letter or the
+  scales can mail a piece. The compiler checks both. What each of the four saves is only tested.
+- **A fresh start always follows a yes** to "Found a new country?", which is proved.
+
+A save is checked as it's read. One with a stamp lost or copied, a broken picture, a block in pieces
+or an underpaid parcel is set aside for a new game. Its parcels' wishes aren't judged again.
+
+## What's only tested
+
+- **A ring** is a block with water inside that the sea can't reach, even between two stamps that
+  meet at a corner. That's tried on every block within 4 stamps by 4. A slow judge, who shares no
+  code with the wishes, also has to agree on every letter's wishes in generated landscapes
+  (judging.tests).
+- **Which piece a tear frees,** on generated tears and land with holes, bays and islets
+  (freeing.tests, tear.tests). A loop frees what's inside it, even if it's traced again, and a loop
+  within that leaves a hole. Of several loops, the longest with land in it counts. With no loop,
+  it's the part that the tear curls around, or else the smallest.
+- **Undo** puts back each of the last 50 games exactly, and no more (undoing.tests).
+- **What's saved** is what the rules give, move for move, in two tabs that take turns
+  (saving.tests). If both save within a few milliseconds, the browser may lose one move.
+- **The printer's designs, the gestures and all that the page shows.** A robot plays three games to
+  the end, which shows that every letter can be answered. It doesn't show that all 54 stars can be
+  won.
 
 ## The code
 
 In site/src, rules/ is the game and art/ lays out the drawings, both with no vars or views. state/
-has the vars, and views/ has the markup and its styles.
+has the vars, and views/ has the markup and its styles. The longer lemmas are in rules/proofs/.
 
 The page uses Stet's look, icons, dialog, toasts, tabs, shortcuts and extra/undo. It leaves
 extra/zoomable, because that pans on a drag, and here a drag tears. The map frames the country by
