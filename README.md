@@ -47,7 +47,7 @@ call won't panic or hang.
   so are turning a stamp and when one may start an island.
 - **The scene, the P.S. and exact postage earn a star each,** and only a collector's best counts.
   Nobody writes again while a letter is unanswered, or after giving three stars, and some letter is
-  waiting until all have (post.stet, game.stet). The order of the letters is only tested.
+  waiting until all have (post.stet, game.stet). The total, and the letters' order, are only tested.
 
 These hold of every handler on the page, if it behaves as Stet's model of pages says (app.stet).
 

@@ -32,3 +32,13 @@ test "a saved game reads back, unless a stamp has been copied or the postage rai
   expect json.try_decode<Game>(saved.replace(`"serial":3,`, `"serial":2,`)) is none
   expect json.try_decode<Game>(saved.replace(`"due":7`, `"due":8`)) is none
 }
+
+test "a saved game is refused if its picture is broken, or a mailed block is in pieces" {
+  var game = Game(1)
+  game.mail(river, :collector(0))
+  saved = json.encode(game)
+  (stag, mailed, at_sea) = (`"x":3,"y":3`, `"x":4,"y":5`, `"x":0,"y":0`)
+  expect json.try_decode<Game>(saved.replace(stag, at_sea)) is not none
+  expect json.try_decode<Game>(saved.replace(stag, mailed)) is none
+  expect json.try_decode<Game>(saved.replace(mailed, at_sea)) is none
+}

@@ -43,6 +43,9 @@ pub fn Spot.at(x: Int, y: Int) -> Spot? { Spot { x: try Column.of(x), y: try Row
 pub fn Spot.beyond(self, side: Side) -> Spot? { Spot.at(@x + side.dx, @y + side.dy) }
 
 pub fn Spot.crossing(self, corner: Corner) -> Crossing {
+  claim result.x == if corner is :northeast | :southeast { @x + 1 } else { @x }
+  claim result.y == if corner is :southwest | :southeast { @y + 1 } else { @y }
+
   Crossing { x: @x + corner.dx, y: @y + corner.dy }
 }
 
