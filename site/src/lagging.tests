@@ -1,9 +1,12 @@
 // A tab that's frozen, or in the back/forward cache, doesn't hear what the other tabs save.
 import json
-import test_tabs { BrowserTab }
+import test_tabs { BrowserTab, css }
 import ./rules/game { Game }
+import ./rules/helpers { spot }
 import ./rules/robot
-import ./steps { launch_sailboat, open_saved, saved_game }
+import ./steps {
+  choose_river, launch_sailboat, mail_to_pip, map, open_saved, press_all, saved_game, stamps_on_map,
+}
 
 with test_tabs
 
@@ -17,4 +20,51 @@ test "Undo in a tab that has fallen behind keeps the letters that another has an
   save_unheard(tab, robot.played(1, 4))
   tab.click("Undo")
   expect saved_game(tab).unanswered().size == 14
+}
+
+type Move = stick | mail | send_home | take_back | start_over
+
+// What the other tab makes of the game, once the sailboat has been launched.
+fn moved_elsewhere(take shared: Game, move: Move) -> Game {
+  match move {
+    :stick => expect shared.stick(1, 3, spot(7, 3))
+    :mail => shared.mail([spot(3, 4), spot(4, 4), spot(4, 5)], :collector(0))
+    :send_home => shared.mail([spot(3, 4)], :home)
+    :take_back => return Game(1)
+    :start_over => return Game(2)
+  }
+
+  shared
+}
+
+fn attempt(tab: BrowserTab, move: Move) {
+  match move {
+    :stick => press_all(tab, "4 left left up enter")
+    :mail => tab.click(mail_to_pip)
+    :send_home => tab.click("Send home")
+    :take_back => tab.click("Undo")
+    :start_over => for label in ["Album", "Found a new country", "Start over"] { tab.click(label) }
+  }
+}
+
+test "a move is saved just if it's made on the newest game, and otherwise the tab catches up" {
+  set_time_limit(2m)
+  tab = open_saved(Game(1))
+  launch_sailboat(tab)
+  press_all(tab, "up left left left left enter right enter down enter")  // This chooses the river.
+  shared = saved_game(tab)
+  mine = Move.all[each(0..5)]
+  theirs = Move.all.get(each(0..=5)) else {
+    attempt(tab, mine)
+    expect saved_game(tab) != shared and tab.count(css(".toast[data-kind=warning]")) == 0
+    return
+  }
+
+  newer = moved_elsewhere(shared, theirs)
+  save_unheard(tab, newer)
+  attempt(tab, mine)
+  expect saved_game(tab) == newer
+  expect stamps_on_map(tab) == newer.country.stamps.size
+  expect tab.is_disabled("Undo") and tab.count(css(".loose, .offer, .in-flight")) == 0
+  expect tab.has_text(css(".toast[data-kind=warning]"), "changed in another tab")
 }
