@@ -16,6 +16,9 @@ import ./views/tray { Tray }
 // Only sticking, mailing, Undo and a fresh start ever change the saved game.
 claim never uses Storage.set except [play.stick, play.mail, play.take_back, play.start_over]
 
+// They all save in the one way that looks first for another tab's moves.
+claim never uses Storage.set except [play.save]
+
 // A tear on the map mails nothing. That takes a button on a letter, or beside the scales.
 claim never uses play.mail except [Letters, Scales]
 

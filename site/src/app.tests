@@ -115,6 +115,17 @@ test "play goes on when nothing can be saved" {
   expect stamps_on_map(tab) == 9
 }
 
+test "moves that couldn't be saved are saved with the next, once there's room" {
+  tab = open_tab("/")
+  launch_sailboat(tab)
+  tab.set_storage_full(true)
+  press_all(tab, "up up 2 enter down right 4 enter ctrl+z")
+  expect stamps_on_map(tab) == 14 and steps.saved_game(tab).country.stamps.size == 13
+  tab.set_storage_full(false)
+  press_all(tab, "4 enter")
+  expect steps.saved_game(tab).country.stamps.size == 15
+}
+
 test "both views fit a phone" {
   tab = open_tab("/")
   tab.resize(360, 700)

@@ -8,9 +8,7 @@ pub var in_flight: Parcel? = none
 pub var delivered: Parcel? = none
 
 pub fn send(to: Address) {
-  parcel = play.mail(tearing.current.piece, to)
-    else return toasts.show("The country has changed, so that piece wasn't mailed.", kind: :warning)
-
+  parcel = play.mail(tearing.current.piece, to) else return
   if to == :home {
     toasts.show("Sent home. You'll find it at the back of the album.")
   }

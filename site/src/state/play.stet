@@ -1,6 +1,7 @@
 // The game that's being played, which is saved after every move.
 import storage
 import extra/undo
+import widgets/toasts
 import ../rules/game { Game, Slot }
 import ../rules/grid { Spot }
 import ../rules/post { Address, Parcel, Refusal }
@@ -34,28 +35,49 @@ fn let_go() {
   mailing.dismiss()
 }
 
+type Overtaken {}
+
+// A tab may have missed what another has saved. It then catches up, saves nothing and returns
+// false, since the move was chosen on a game that's gone.
+fn save(next: Game) -> Bool {
+  shown = copy @current
+  @saved.change(newest => {
+    if newest != shown { fail Overtaken {} }
+    newest = copy next
+  }) catch Overtaken(_) {
+    @saved.read_again()
+    forget_moves()
+    toasts.show("The country has changed in another tab, so that wasn't done.", kind: :warning)
+    return false
+  }
+
+  true
+}
+
 pub fn stick(slot: Slot, turns: Int, spot: Spot) {
   before = copy @current
-  if @saved.change(it => it.stick(slot, turns, spot)) { @history.record(before) }
+  var next = copy before
+  if next.stick(slot, turns, spot) and save(next) { @history.record(before) }
   hand.put_back()
 }
 
-// Returns none if the piece is refused.
+// Returns none if nothing was mailed.
 pub fn mail(piece: [Spot], to: Address) -> Parcel? {
   before = copy @current
-  @saved.change(it => it.mail(piece, to)) catch Refusal(_) { return none }
+  var next = copy before
+  next.mail(piece, to) catch Refusal(_) { return none }
+  if not save(next) { return none }
   @history.record(before)
   let_go()
-  @current.album.last()
+  next.album.last()
 }
 
 pub fn take_back() {
   var earlier = copy @current
-  if @history.undo(edit earlier) { @saved.set(earlier) }
+  if @history.undo(edit earlier) { _ = save(earlier) }
   let_go()
 }
 
 pub fn start_over() {
-  @saved.set(new_game())
-  forget_moves()
+  if save(new_game()) { forget_moves() }
 }
