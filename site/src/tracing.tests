@@ -94,3 +94,12 @@ test "a finger that's lifted while the album is open doesn't leave the map dead"
   click_spots(tab, [(5, 5)])
   expect scales(tab) == "1 stamp: 5¢"
 }
+
+test "a stamp that's stuck inside a traced loop is judged with the rest" {
+  tab = open_tab("/")
+  trace_through(tab, [(5, 4), (8, 4), (8, 6), (5, 6), (5, 4)])
+  tab.click(pocket(1))
+  click_spots(tab, [(7, 5)])
+  expect scales(tab) == "6 stamps: 1 + 2 + 3 + 5 + 1 + 2 = 14¢"
+  expect tab.is_visible("Mail to Odile Marchand")
+}
