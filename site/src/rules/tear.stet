@@ -126,7 +126,7 @@ fn within(outline: [Crossing], spots: [Spot]) -> List<Spot> {
   spots.filter(spot => encloses(corners, top_left(spot).plus(Point(50.0, 50.0))))
 }
 
-fn runs_between(trail: [Crossing], a: Spot, b: Spot) -> Bool {
+pub fn runs_between(trail: [Crossing], a: Spot, b: Spot) -> Bool {
   claim if follows_perforations(trail) and a.touches(b) { result == is_torn_between(trail, a, b) }
 
   side = Side.all.first_where(it => a.beyond(it) == b) else return false

@@ -1,10 +1,17 @@
 // The tear that's being made. It changes nothing in the game until its piece is mailed.
 import ../rules/block { Block }
 import ../rules/grid { Crossing, Spot }
-import ../rules/tear { Tear }
+import ../rules/tear { Tear, runs_between }
 import ./play
 
 pub var current = Tear()
+
+// Whatever has happened since it was traced, a trail parts its piece from all the land that stays.
+tested claim @current.trail.is_empty() or every a in @current.piece {
+  every b in play.spots {
+    if a.touches(b) and not @current.piece.has(b) { runs_between(@current.trail, a, b) }
+  }
+}
 
 pub live stamps = play.current.country.inside(@current.piece)
 pub live as_block = Block.of(@stamps)
