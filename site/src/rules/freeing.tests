@@ -145,3 +145,23 @@ test "the other side is the rest of each island that the piece is on" (seed: u32
   tear.swap_sides(spots_of(land))
   expect (piece + squares_of(tear.piece)).sorted() == torn_islands.flatten().sorted()
 }
+
+test "a piece takes in a new stamp just if it's stuck to it, and is otherwise kept" (
+  seed: u32,
+  swaps: Bool,
+) {
+  var rng = random.new(seed)
+  land = ragged_land(edit rng)
+  (stuck, older) = (land[0], land[1..])
+  var tear = traced(scribble(land, edit rng), older)
+  if swaps { tear.swap_sides(spots_of(older)) }
+  piece = squares_of(tear.piece)
+  held = reach(stuck, tear, it => land.has(it)).keys().filter(it => it != stuck)
+  tear.allow_for(spot(stuck.0, stuck.1), spots_of(land))
+  if piece.is_empty() { return }
+  if not held.any(it => piece.has(it)) {
+    expect squares_of(tear.piece) == piece
+  } else if held.all(it => piece.has(it)) {
+    expect squares_of(tear.piece) == (piece + [stuck]).sorted()
+  }
+}

@@ -58,6 +58,25 @@ pub fn Tear.toggle(edit self, spot: Spot) {
   if @piece.has(spot) { @piece.retain(other => other != spot) } else { @piece.push(spot) }
 }
 
+// A stamp that has just been stuck to a traced piece joins it, unless it fastens the piece to the
+// land again. One that was chosen stamp by stamp stays as it is.
+pub fn Tear.allow_for(edit self, stuck: Spot, land: [Spot]) {
+  require land.has(stuck)
+  spec was_loose = is_torn_loose(old @piece, old @trail, land.filter(spot => spot != stuck))
+  claim @trail == old @trail
+  claim if was_loose and not @trail.is_empty() { is_torn_loose(@piece, @trail, land) }
+
+  if @trail.is_empty() { return }
+  joined = land.filter(spot => stuck.touches(spot) and not runs_between(@trail, stuck, spot))
+  holds_piece = joined.any(spot => @piece.has(spot))
+  holds_land = joined.any(spot => not @piece.has(spot))
+  if @piece.is_empty() or (holds_piece and holds_land) {
+    @piece = freed_by(@trail, land)
+  } else if holds_piece {
+    @piece.push(stuck)
+  }
+}
+
 // Takes the rest of the island in place of the piece.
 pub fn Tear.swap_sides(edit self, land: [Spot]) { @piece = @other_side(land) }
 

@@ -71,6 +71,24 @@ test "stamps can be added to a traced piece, and taken out" {
   expect piece_of(tear) == [(1, 1), (2, 1), (2, 2)] and tear.trail.is_empty()
 }
 
+test "land that grows round the end of a tear holds the piece, until that's torn too" {
+  var tear = traced([(2, 0), (2, 3)])
+  grown = land + [spot(1, 3), spot(2, 3)]
+  tear.allow_for(spot(2, 3), grown)
+  expect tear.piece.is_empty()
+  tear.trace(Crossing { x: 2, y: 4 }, grown)
+  expect piece_of(tear) == [(2, 0), (2, 1), (2, 2), (2, 3)]
+}
+
+test "a stamp that's stuck in an empty loop is loose, and one beside a clicked piece stays out" {
+  grown = land + [spot(3, 0)]
+  var looped = traced([(3, 0), (4, 0), (4, 1), (3, 1), (3, 0)]), clicked = Tear()
+  clicked.toggle(spot(2, 0))
+  looped.allow_for(spot(3, 0), grown)
+  clicked.allow_for(spot(3, 0), grown)
+  expect piece_of(looped) == [(3, 0)] and piece_of(clicked) == [(2, 0)]
+}
+
 test "a loop around any rectangle frees just the land in it" (a: Spot, b: Spot) {
   (left, right) = (min(a.x, b.x), max(a.x, b.x) + 1)
   (top, bottom) = (min(a.y, b.y), max(a.y, b.y) + 1)

@@ -57,7 +57,11 @@ fn save(next: Game) -> Bool {
 pub fn stick(slot: Slot, turns: Int, spot: Spot) {
   before = copy @current
   var next = copy before
-  if next.stick(slot, turns, spot) and save(next) { @history.record(before) }
+  if next.stick(slot, turns, spot) and save(next) {
+    @history.record(before)
+    tearing.allow_for(spot)
+  }
+
   hand.put_back()
 }
 
