@@ -1,8 +1,10 @@
 // What the pointer and the keyboard can get at, as the page is really laid out.
-import test_tabs { open_tab, wait }
-import ./steps { scales, stamps_on_map, trace_through }
+import test_tabs { BoundingBox, css, open_tab, wait }
+import ./steps { click_spots, scales, stamps_on_map, trace_through }
 
 with test_tabs
+
+const windows = [(1280, 800), (910, 560), (800, 700), (360, 700)]
 
 test "clicking Other side again without moving the mouse swaps back, and mails nothing" {
   tab = open_tab("/")
@@ -13,4 +15,29 @@ test "clicking Other side again without moving the mouse swaps back, and mails n
   tab.pointer_down()
   tab.pointer_up()
   expect stamps_on_map(tab) == 12 and scales(tab).starts_with("9 stamps")
+}
+
+test "each button beside the scales keeps its place, whatever piece is on them" {
+  set_time_limit(2m)
+  tab = open_tab("/")
+  for (width, height) in windows {
+    tab.resize(width, height)
+    var places = Map<Text, BoundingBox>()
+
+    // Both sides of these make short sums, long ones, and stamps that aren't one piece.
+    for clicked in [(5, 3), (5, 4), (5, 5), (3, 3)] {
+      click_spots(tab, [clicked])
+      for _ in 0..2 {
+        for label in tab.texts(css(".scales button")) {
+          place = tab.bounding_box(label)
+          expect (label, place) == (label, places.get_or_insert(label, place))
+        }
+
+        tab.click("Other side")
+      }
+    }
+
+    expect places.size == 3
+    tab.click("Mend")
+  }
 }
