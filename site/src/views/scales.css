@@ -10,10 +10,18 @@
 }
 
 p { margin: 0 0.5rem; font: 1.05rem/1.15 var(--font-heading); text-align: center; }
+
+/* The sum's room is fixed too, so that the buttons stay where they are as it changes. */
+p:not(:only-child) { width: 28rem; }
+
 strong { font-size: 1.3em; color: var(--red); }
 button { flex: none; }
 
+@media (max-width: 1050px) {
+  p { font-size: 0.94rem; }
+}
+
 @media (max-width: 700px) {
   .scales { flex-wrap: wrap; align-content: center; height: 4.75rem; }
-  p { flex-basis: 100%; margin: 0; font-size: 0.95rem; }
+  p { flex-basis: 100%; align-content: center; height: 2.6rem; margin: 0; }
 }

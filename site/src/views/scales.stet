@@ -23,18 +23,16 @@ pub view Scales() {
     if hand.held is not none {
       <button class="small" on.click={hand.put_back()}>"Put back"</button>
     } else if tearing.is_unfinished or not tearing.stamps.is_empty() {
-      if tearing.has_other_side {
-        <button class="small" on.click={tearing.swap_sides()}>"Other side"</button>
-      }
-      if tearing.as_block is not none {
-        <button
-          class="small"
-          title="Any piece can go home, for {postage_home}¢"
-          on.click={mailing.send(:home)}
-        >
-          "Send home"
-        </button>
-      }
+      // All three are always drawn, so that none slides under a mouse that has just clicked another.
+      <button class="small" disabled={not tearing.has_other_side} on.click={tearing.swap_sides()}>"Other side"</button>
+      <button
+        class="small"
+        title="Any piece can go home, for {postage_home}¢"
+        disabled={tearing.as_block is none}
+        on.click={mailing.send(:home)}
+      >
+        "Send home"
+      </button>
       <button class="small" on.click={tearing.mend()}>"Mend"</button>
     }
   </div>
