@@ -1,6 +1,6 @@
 // What the pointer and the keyboard can get at, as the page is really laid out.
-import test_tabs { BoundingBox, css, open_tab, wait }
-import ./steps { click_spots, scales, stamps_on_map, trace_through }
+import test_tabs { BoundingBox, BrowserTab, becomes_true, css, open_tab, wait }
+import ./steps { click_spots, pocket, press_all, scales, stamps_on_map, trace_through }
 
 with test_tabs
 
@@ -40,4 +40,19 @@ test "each button beside the scales keeps its place, whatever piece is on them" 
     expect places.size == 3
     tab.click("Mend")
   }
+}
+
+fn is_in_window(box: BoundingBox, width: Int, height: Int) -> Bool {
+  box.x >= 0.0
+    and box.y >= 0.0
+    and box.x + box.width <= F64(width)
+    and box.y + box.height <= F64(height)
+}
+
+test "the keyboard can scroll to the third letter in a narrow window" {
+  tab = open_tab("/")
+  tab.resize(800, 700)
+  tab.press_in(pocket(5), "tab")
+  press_all(tab, "right right right")
+  expect becomes_true(2s, () => is_in_window(tab.bounding_box(css("#letter-2")), 800, 700))
 }
