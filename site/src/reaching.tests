@@ -56,3 +56,27 @@ test "the keyboard can scroll to the third letter in a narrow window" {
   press_all(tab, "right right right")
   expect becomes_true(2s, () => is_in_window(tab.bounding_box(css("#letter-2")), 800, 700))
 }
+
+test "Tab and the arrow keys bring every letter into view, in any window" {
+  set_time_limit(2m)
+  (width, height) = windows[each(0..4)]
+  tab = open_tab("/")
+  tab.resize(width, height)
+  var seen = Set<Int>()
+  tab.focus("How to play")
+  for _ in 0..12 {
+    tab.press("tab")
+    if tab.is_focused("Country") { break }  // It has come round to the top again.
+    press_all(tab, "down down down down down down")
+    for _ in 0..3 {
+      wait(500ms)
+      for i, letter in tab.bounding_boxes(css(".letters article")) {
+        if is_in_window(letter, width, height) { seen.add(i) }
+      }
+
+      tab.press("right")
+    }
+  }
+
+  expect seen.keys().sorted() == [0, 1, 2]
+}
