@@ -5,7 +5,8 @@
   padding: 0.9rem 1rem;
   overflow: auto;
   background: var(--desk);
-  outline: none;
+  outline-color: var(--gold);
+  outline-offset: -3px;
 }
 
 article {

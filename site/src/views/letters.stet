@@ -20,7 +20,7 @@ table excuse(refusal: Refusal) -> Text {
 pub view Letters() {
   live waiting = play.current.desk()
 
-  <section class="letters" aria-label="Letters from collectors" tabindex="-1">
+  <section class="letters" aria-label="Letters from collectors" tabindex="0">
     for number in @waiting { <Request number={number}/> }
     if @waiting.is_empty() {
       <article>
