@@ -80,3 +80,13 @@ test "Tab and the arrow keys bring every letter into view, in any window" {
 
   expect seen.keys().sorted() == [0, 1, 2]
 }
+
+test "a stamp can be stuck under the notice that a piece was sent home" {
+  tab = open_tab("/")
+  tab.resize(360, 700)
+  click_spots(tab, [(5, 5)])
+  tab.click("Send home")
+  tab.click(pocket(1))
+  click_spots(tab, [(5, 2)])
+  expect stamps_on_map(tab) == 12 and tab.has_text(css(".toast"), "Sent home")
+}
