@@ -90,3 +90,28 @@ test "a stamp can be stuck under the notice that a piece was sent home" {
   click_spots(tab, [(5, 2)])
   expect stamps_on_map(tab) == 12 and tab.has_text(css(".toast"), "Sent home")
 }
+
+test "the pointer reaches all of the map, however many notices are showing" {
+  set_time_limit(2m)
+  tab = open_tab("/")
+  for x in 4..=6 {
+    click_spots(tab, [(x, 5)])
+    tab.click("Send home")
+    wait(400ms)
+  }
+
+  for (width, height) in windows {
+    tab.resize(width, height)
+    sea = tab.bounding_box(css(".sea"))
+    for notice in tab.bounding_boxes(css(".toasts, .toasts *")) {
+      // This step fails if anything is in the way.
+      tab.point_at(
+        css(".sea"),
+        notice.x + notice.width / 2.0 - sea.x,
+        notice.y + notice.height / 2.0 - sea.y,
+      )
+    }
+  }
+
+  expect tab.count(css(".toast")) == 3
+}

@@ -64,7 +64,6 @@ fn play(session: [Turn]) {
         spot = before.country.stamps[choice % before.country.stamps.size].spot
         click_spots(tab, [(spot.x, spot.y)])
         tab.click("Send home")
-        wait(10s)  // Its toast covers part of the map until it fades.
         expected.mail([spot], :home)
         histories[mine].push(before)
       }

@@ -19,7 +19,7 @@ fn send_a_stamp_home(tab: BrowserTab) {
   spot = saved_game(tab).country.stamps[0].spot
   click_spots(tab, [(spot.x, spot.y)])
   tab.click("Send home")
-  wait(10s)  // Its toast covers part of the map until it fades.
+  wait(400ms)  // The map glides to fit what's left.
 }
 
 test "Undo puts back each of the last 50 games exactly, and goes no further" {
