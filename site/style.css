@@ -30,7 +30,10 @@
 /* Hiding the sprites with `display` would turn off their clip path and pattern. */
 .sprites { position: absolute; width: 0; height: 0; }
 
+/* Toasts lie over the map, so the pointer goes through them. They all fade by themselves. */
 .toasts { --toasts-inset: 4.25rem auto auto 1rem; }
+.toasts, .toast { pointer-events: none; }
+.toast button { display: none; }
 
 @media (max-width: 900px) {
   .app { height: auto; min-height: 100dvh; }
