@@ -1,4 +1,4 @@
-import test_tabs { css, open_tab }
+import test_tabs { BrowserTab, css, open_tab }
 import ./steps {
   click_spots, launch_sailboat, map, pocket, point_to, press_all, stamps_on_map, whereabouts,
 }
@@ -64,4 +64,19 @@ test "a move in another tab empties this one's hand, and can't be undone from he
   press_all(second, "right enter")
   expect stamps_on_map(first) == 14 and first.count(css(".offer")) == 0
   expect first.is_disabled("Undo") and second.is_enabled("Undo")
+}
+
+fn drag_sailboat_to_lake(tab: BrowserTab) {
+  tab.point_at(pocket(1), 20.0, 20.0)
+  tab.pointer_down()
+  point_to(tab, 7.5, 5.5)
+}
+
+test "a stamp that's put back in the middle of a drag stays back" {
+  tab = open_tab("/")
+  drag_sailboat_to_lake(tab)
+  tab.press("escape")
+  tab.pointer_up()
+  click_spots(tab, [(7, 5)])
+  expect stamps_on_map(tab) == 12
 }
