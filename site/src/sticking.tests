@@ -1,4 +1,5 @@
 import test_tabs { BrowserTab, css, open_tab }
+import ./state/keys
 import ./steps {
   click_spots, launch_sailboat, map, pocket, point_to, press_all, stamps_on_map, whereabouts,
 }
@@ -79,4 +80,25 @@ test "a stamp that's put back in the middle of a drag stays back" {
   tab.pointer_up()
   click_spots(tab, [(7, 5)])
   expect stamps_on_map(tab) == 12
+}
+
+fn held_pocket(tab: BrowserTab) -> Int? {
+  [1, 2, 3, 4, 5].first_where(number => tab.attribute(pocket(number), "aria-pressed") == "true")
+}
+
+test "the end of a drag leaves the hand as any key has left it, and the pocket still works" {
+  set_time_limit(2m)
+  tab = open_tab("/")
+  for i, command in keys.commands {
+    drag_sailboat_to_lake(tab)
+    point_to(tab, 5.5, 4.5)  // It can't be stuck here.
+    tab.press(command.keys.replace("mod", "ctrl"))
+    before = held_pocket(tab)
+    tab.pointer_up()
+    expect (command.keys, held_pocket(tab)) == (command.keys, before)
+
+    tab.press("escape")
+    if i % 2 == 0 { tab.click(pocket(1)) } else { tab.press_in(pocket(1), "enter") }
+    expect held_pocket(tab) == 1
+  }
 }
