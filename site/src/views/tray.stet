@@ -32,8 +32,21 @@ pub view Tray() {
 view TrayStamp(slot: Slot, stamp: Stamp) {
   var pressed_at: Point? = none
   var dragged_to: Point? = none
+  var was_dragged = false
   live is_held = hand.slot == slot
   live shown = if @is_held { hand.held else stamp } else { stamp }
+
+  fn press(event: PointerEvent) {
+    if event.button != 0 { return }
+    @pressed_at = Point(event.client_x, event.client_y)
+    @was_dragged = false
+  }
+
+  // A mouse's drag ends with a click too, by which time a key may have put the stamp back.
+  fn click(event: PointerEvent) {
+    is_by_key = event.click_count == 0
+    if is_by_key or not @was_dragged { hand.pick_up(slot) }
+  }
 
   fn drag(event: PointerEvent) {
     start = @pressed_at else return
@@ -41,6 +54,7 @@ view TrayStamp(slot: Slot, stamp: Stamp) {
     if @dragged_to is none {
       if now.distance(start) < least_drag { return }
       hand.pick_up(slot)
+      @was_dragged = true
     }
 
     @dragged_to = now
@@ -58,8 +72,8 @@ view TrayStamp(slot: Slot, stamp: Stamp) {
     class="plain pocket"
     aria-label={words.stamp_summary(@shown)}
     aria-pressed={@is_held}
-    on.click={hand.pick_up(slot)}
-    on.pointerdown={if event.button == 0 { @pressed_at = Point(event.client_x, event.client_y) }}
+    on.click={click(event)}
+    on.pointerdown={press(event)}
     on.pointermove={drag(event)}
     on.pointerup={end_drag(gestures.cursor)}
     on.pointercancel={end_drag(none)}
