@@ -33,3 +33,6 @@ q { display: block; font-size: 1.05rem; font-style: italic; line-height: 1.25; c
 .vacant { display: grid; place-content: center; place-self: center; width: 70%; height: 8rem; border: 1px dashed #a68d5f; font-size: 1.1rem; font-variant: small-caps; color: var(--faded); }
 
 .keepsakes { display: flex; flex-wrap: wrap; justify-content: center; align-items: center; gap: 2rem; margin: 1.5rem 0 3rem; zoom: 0.7; }
+
+/* A long game sends hundreds of stamps home, and laying them all out at once takes seconds. */
+.keepsakes > :global(.specimen) { content-visibility: auto; }
