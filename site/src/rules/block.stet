@@ -50,10 +50,9 @@ fn gather(stamps: [Placed]) -> (List<Placed>, List<Placed>) {
 pub spec fn falls_apart(stamps: [Placed]) -> Bool {
   any one: List<Placed> {
     any other: List<Placed> {
-      one.size > 0
-        and other.size > 0
-        and is_permutation(one + other, stamps)
-        and every placed in other { not touches_any(placed, one) }
+      one.size > 0 and other.size > 0 and is_permutation(one + other, stamps) and every a in other {
+        every b in one { not a.spot.touches(b.spot) }
+      }
     }
   }
 }

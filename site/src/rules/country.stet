@@ -41,6 +41,11 @@ pub fn Country.is_stray(self, stamp: Stamp) -> Bool {
 }
 
 pub fn Country.accepts(self, placed: Placed) -> Bool {
+  // A stamp that continues the picture may always go beside another.
+  claim if any other in @stamps { other.spot.touches(placed.spot) } {
+    result == every other in @stamps { agree(placed, other) }
+  }
+
   @is_continued_by(placed) and (@is_shore(placed.spot) or @is_stray(placed.stamp))
 }
 

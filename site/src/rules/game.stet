@@ -95,7 +95,8 @@ pub fn Game.weigh(self, tear: [Spot], to: Address) -> Parcel fails Refusal {
 pub fn Game.mail(edit self, tear: [Spot], to: Address) fails Refusal {
   // The verdict and the stars come from what's inside the tear, and from no other stamp.
   spec inside = old @country.stamps.filter(placed => tear.has(placed.spot))
-  claim succeeds == (old @is_open(to) and wrap(inside, to) returns _)
+  spec is_awaited = if to is :collector(number) { (old @desk()).has(number) } else { true }
+  claim succeeds == (is_awaited and wrap(inside, to) returns _)
   claim if succeeds { @album == old @album + [wrap(inside, to)] }
   claim if succeeds {
     @country.stamps == old @country.stamps.filter(placed => not tear.has(placed.spot))

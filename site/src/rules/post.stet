@@ -60,6 +60,14 @@ pub fn wrap(torn: [Placed], to: Address) -> Parcel fails Refusal {
       and every wish in letters[number].wishes { wish.is_met(result.block) }
   }
 
+  // Nobody turns down a block that has all that their letter asked for, and home takes any.
+  claim if Block.of(torn) is some(block) {
+    succeeds
+      or (to is :collector(number)
+        and (block.postage() < letters[number].postage
+          or any wish in letters[number].wishes { not wish.is_met(block) }))
+  }
+
   if torn.is_empty() { fail Refusal.nothing_torn }
   block = Block.of(torn) else fail Refusal.in_pieces
   if not to.wishes().all(wish => wish.is_met(block)) { fail Refusal.wish_unmet }

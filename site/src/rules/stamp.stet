@@ -41,6 +41,10 @@ pub fn Stamp.exits(self, way: Way) -> List<Side> { Side.all.filter(side => @way(
 // Turns the stamp clockwise.
 pub fn Stamp.turned(self, quarters: Int) -> Stamp {
   claim (result.serial, result.value, result.landmark) == (@serial, @value, @landmark)
+  claim every i in 0..4 {
+    result.corners[(i + quarters).floor_mod(4)] == @corners[i]
+      and result.sides[(i + quarters).floor_mod(4)] == @sides[i]
+  }
 
   Stamp { ..self, corners: rotated(@corners, quarters), sides: rotated(@sides, quarters) }
 }
