@@ -19,6 +19,22 @@ the browser, and Undo goes back up to 50 moves, until the page is reloaded.
 
 It's written in Stet, whose pages are experimental, and it has been tried only in Chromium.
 
+## Questions for the owner
+
+- **Should a letter's wishes be about the same thing?** Each is judged by itself. So Amara and Luis
+  take two stations on a short railway, next to a long one with none, and the Mayor's station may
+  serve a different town from the large one. The Colonel, who "can't abide duplicates", takes them
+  and only keeps back stars. Tying the wishes together would make those letters harder.
+- **May five stamps stay in the tray?** The spec has each end up in the country or the album, but
+  the tray is always refilled. Emptying it would need an end to the game.
+- **Should the save outlast a crash?** A browser that's killed can lose the last minute of moves,
+  and two tabs that save within a few milliseconds can lose one. Curing the first means moving
+  everyone's save to another kind of storage.
+- **Should a parcel's verdict be trusted when a save is read?** It is, so that rewording a letter
+  takes no stars away. Someone who edits their save can therefore give themselves some.
+- **Should the album have pages, and the map a zoom?** The album takes about 3 seconds to open with
+  1,400 stamps in it. On a phone, a country as wide as the sea has stamps under 30 pixels across.
+
 ## The rules, and what's proved
 
 These are proved of the code in site/src/rules, for every call that returns. Nothing proves that a
@@ -28,7 +44,8 @@ call won't panic or hang.
   none, or they really do fall apart (block.stet).
 - **Its postage is the exact sum of its stamps,** and covers what's due (block.stet, post.stet).
 - **A request is judged only on what lies inside the tear.** A waiting collector takes a piece
-  exactly when it's connected, covers the postage and meets each wish (post.stet, game.stet).
+  exactly when it's connected, covers the postage and meets each wish, and home takes any block
+  (post.stet, game.stet).
 - **Each wish but the ring is met exactly when the piece has what it asks for** (wish.stet,
   survey.stet). Its wording in the letter, and counts such as "1 of 3", are only tested.
   - A lake, forest or town spreads along a stamp's side, but not across its diagonal. It's *whole*
@@ -37,14 +54,16 @@ call won't panic or hang.
   - A landmark is *beside* one if it's on one of the same stamps, or shares an edge with one.
   - *One river* or railway is all the stamps that it runs through, from edge to edge with no gap.
 - **A traced piece really is loose.** It's all land, and the tear runs along every edge between it
-  and the land that stays, however it winds or crosses itself (tear.stet). That a tear frees
-  anything, and which side, is only tested.
+  and the land that stays, however it winds or crosses itself. That's still so once another stamp
+  has been allowed for (tear.stet). That a tear frees anything, which side it frees, and "Other
+  side" are only tested.
 - **Every stamp ends up in the country or the album.** Apart from the five that are waiting in the
   tray, each stamp that has been issued is in just one of the two. Sticking moves only the chosen
   stamp, and mailing only those inside the tear (game.stet).
 - **The picture is continuous.** No stamp lies on another, and neighbors show the same ground, river
-  or railway wherever they meet (stamp.stet, country.stet). Drawing that picture is only tested, and
-  so are turning a stamp and when one may start an island.
+  or railway wherever they meet. A stamp that matches may always go beside another, and turning one
+  turns its ground and its ways together (stamp.stet, country.stet). Drawing that picture is only
+  tested, and so are which squares are offered and when a stamp may start an island.
 - **The scene, the P.S. and exact postage earn a star each,** and only a collector's best counts.
   Nobody writes again while a letter is unanswered, or after giving three stars, and some letter is
   waiting until all have (post.stet, game.stet). The total, and the letters' order, are only tested.
@@ -52,11 +71,13 @@ call won't panic or hang.
 These hold of every handler on the page, if it behaves as Stet's model of pages says (app.stet).
 
 - **Only sticking, mailing, Undo and a fresh start change the saved game,** and only a letter or the
-  scales can mail a piece. The compiler checks both. What each of the four saves is only tested.
+  scales can mail a piece. The compiler checks both, and that all four save through one function.
+  What that saves is only tested.
 - **A fresh start always follows a yes** to "Found a new country?", which is proved.
 
 A save is checked as it's read. One with a stamp lost or copied, a broken picture, a block in pieces
-or an underpaid parcel is set aside for a new game. Its parcels' wishes aren't judged again.
+or an underpaid parcel is set aside for a new game. A parcel is held to the postage that's saved
+with it, and its wishes aren't judged again.
 
 ## What's only tested
 
@@ -70,9 +91,15 @@ or an underpaid parcel is set aside for a new game. Its parcels' wishes aren't j
   it's the part that the tear curls around, or else the smallest.
 - **Undo** puts back each of the last 50 games exactly, and no more (undoing.tests).
 - **What's saved** is what the rules give, move for move, in two tabs that take turns
-  (saving.tests). If both save within a few milliseconds, the browser may lose one move.
+  (saving.tests). A tab that has missed another's moves saves nothing over them. It drops its own
+  move, catches up and says so (lagging.tests).
+- **A stamp that's stuck to a traced piece** joins it, unless it bridges the tear, which fastens the
+  piece again (freeing.tests). Every page test also checks, after each event, that a traced piece is
+  still loose (tearing.stet).
+- **What can be reached,** at four sizes of window: the keyboard can scroll to every letter, toasts
+  don't block the map, and the buttons beside the scales keep still (reaching.tests).
 - **The printer's designs, the gestures and all that the page shows.** A robot plays three games to
-  the end, which shows that every letter can be answered. It doesn't show that all 54 stars can be
+  the end, which shows that every letter can be answered. No test shows that all 54 stars can be
   won.
 
 ## The code

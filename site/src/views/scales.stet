@@ -23,8 +23,11 @@ pub view Scales() {
     if hand.held is not none {
       <button class="small" on.click={hand.put_back()}>"Put back"</button>
     } else if tearing.is_unfinished or not tearing.stamps.is_empty() {
-      // All three are always drawn, so that none slides under a mouse that has just clicked another.
-      <button class="small" disabled={not tearing.has_other_side} on.click={tearing.swap_sides()}>"Other side"</button>
+      // All three are always drawn, so that none slides under a mouse that has just clicked
+      // another.
+      <button class="small" disabled={not tearing.has_other_side} on.click={tearing.swap_sides()}>
+        "Other side"
+      </button>
       <button
         class="small"
         title="Any piece can go home, for {postage_home}¢"
