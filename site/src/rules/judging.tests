@@ -47,10 +47,15 @@ fn lines(stamps: [Placed], way: Way) -> List<List<Placed>> {
   areas(painted).map(area => stamps_under(area, 3, stamps))
 }
 
+// The stamps of an area, and those that share an edge with one.
+fn near(area: [Placed], stamps: [Placed]) -> List<Placed> {
+  under = area.map(square_of)
+  around = under + under.flat_map(across_edges)
+  stamps.filter(placed => around.has(square_of(placed)))
+}
+
 fn stands_beside(stamps: [Placed], landmark: Landmark, terrain: Terrain) -> Bool {
-  under = whole_areas(stamps, terrain).flatten().map(square_of)
-  near = under + under.flat_map(across_edges)
-  stamps.any(placed => placed.stamp.landmark == landmark and near.has(square_of(placed)))
+  sightings(near(whole_areas(stamps, terrain).flatten(), stamps), landmark) > 0
 }
 
 // A hole is water that the open sea can't reach, even between two stamps that meet at a corner.
@@ -158,6 +163,29 @@ test "those blocks are continuous, and meet and miss every wish" {
   }
 
   expect met == asked_for and missed == asked_for
+}
+
+// What Isambard, Amara and Luis, and the Mayor want, by the numbers of their letters.
+fn scenes_wanted(stamps: [Placed]) -> List<(Int, Bool)> {
+  [
+    (6, lines(stamps, :river).any(river => river.size >= 3 and sightings(river, :bridge) >= 1)),
+    (11, lines(stamps, :railway).any(line => line.size >= 5 and sightings(line, :station) >= 2)),
+    (
+      15,
+      whole_areas(stamps, :town)
+        .any(town => town.size >= 8 and sightings(near(town, stamps), :station) >= 1),
+    ),
+  ]
+}
+
+test "a letter's wishes are all met just if one river, railway or town has it all" (seed: u32) {
+  var rng = random.new(seed)
+  stamps = landscape(areas(ragged_land(edit rng))[0], edit rng)
+  block = Block.of(stamps) else panic("an area is in one piece")
+  for (number, is_the_scene) in scenes_wanted(stamps) {
+    expect (number, letters[number].wishes.all(wish => wish.is_met(block)))
+      == (number, is_the_scene)
+  }
 }
 
 test "a ring is a block with a hole, for every shape within four stamps by four" {
