@@ -21,10 +21,6 @@ It's written in Stet, whose pages are experimental, and it has been tried only i
 
 ## Questions for the owner
 
-- **Should a letter's wishes be about the same thing?** Each is judged by itself. So Amara and Luis
-  take two stations on a short railway, next to a long one with none, and the Mayor's station may
-  serve a different town from the large one. The Colonel, who "can't abide duplicates", takes them
-  and only keeps back stars. Tying the wishes together would make those letters harder.
 - **May five stamps stay in the tray?** The spec has each end up in the country or the album, but
   the tray is always refilled. Emptying it would need an end to the game.
 - **Should the save outlast a crash?** A browser that's killed can lose the last minute of moves,
@@ -53,6 +49,10 @@ call won't panic or hang.
     lakes", "across 8 stamps" or "beside".
   - A landmark is *beside* one if it's on one of the same stamps, or shares an edge with one.
   - *One river* or railway is all the stamps that it runs through, from edge to edge with no gap.
+- **A letter's wishes are about the same thing.** Isambard's are all met exactly when some river
+  through at least 3 stamps has a bridge, Amara and Luis's when some railway through at least 5 has
+  two stations, and the Mayor's when some whole town across at least 8 has a station beside it. It
+  needn't be the largest, and each P.S. is judged by itself (collectors.stet, post.stet).
 - **A traced piece really is loose.** It's all land, and the tear runs along every edge between it
   and the land that stays, however it winds or crosses itself. That's still so once another stamp
   has been allowed for (tear.stet). That a tear frees anything, which side it frees, and "Other

@@ -89,7 +89,7 @@ pub const letters: [Letter; 18] = [
     title: "The Crossing",
     postage: 12,
     message: "As an engineer I can admire a river only once somebody has put a train over it.",
-    wishes: [:sights(:bridge, 1), :runs(:river, 3)],
+    wishes: [:runs(:river, 3), :along(:bridge, 1, :river, 3)],
     postscript: :runs(:railway, 3),
     reply: "A sound span. I have tested it with a paperweight.",
   },
@@ -139,7 +139,7 @@ pub const letters: [Letter; 18] = [
     title: "Return Ticket",
     postage: 22,
     message: "We live at opposite ends of a railway, and share one album. Please send us both ends.",
-    wishes: [:line_with(2), :runs(:railway, 5)],
+    wishes: [:runs(:railway, 5), :along(:station, 2, :railway, 5)],
     postscript: :shows(:town, 2),
     reply: "We have decided to meet in the middle. You are invited to the wedding.",
   },
@@ -179,7 +179,7 @@ pub const letters: [Letter; 18] = [
     title: "The Capital",
     postage: 28,
     message: "Every country needs a capital, and every capital needs a way to leave it on Fridays.",
-    wishes: [:vast(:town, 8), :beside(:station, :town)],
+    wishes: [:vast(:town, 8), :beside_vast(:station, :town, 8)],
     postscript: :sights(:church, 1),
     reply: "The council has voted to twin with it. We shall need a magnifying glass.",
   },

@@ -54,8 +54,8 @@ fn near(area: [Placed], stamps: [Placed]) -> List<Placed> {
   stamps.filter(placed => around.has(square_of(placed)))
 }
 
-fn stands_beside(stamps: [Placed], landmark: Landmark, terrain: Terrain) -> Bool {
-  sightings(near(whole_areas(stamps, terrain).flatten(), stamps), landmark) > 0
+fn stands_beside(stamps: [Placed], landmark: Landmark, among: [List<Placed>]) -> Bool {
+  sightings(near(among.flatten(), stamps), landmark) > 0
 }
 
 // A hole is water that the open sea can't reach, even between two stamps that meet at a corner.
@@ -78,6 +78,10 @@ fn sightings(stamps: [Placed], landmark: Landmark) -> Int {
 
 fn largest(groups: [List<Placed>]) -> Int { groups.map(group => Int(group.size)).max() else 0 }
 
+fn at_least(size: Int, groups: [List<Placed>]) -> List<List<Placed>> {
+  groups.filter(group => group.size >= size)
+}
+
 fn whether(is_so: Bool) -> (Int, Int) {
   if is_so { (1, 1) } else { (0, 1) }
 }
@@ -88,11 +92,14 @@ fn judge(wish: Wish, stamps: [Placed]) -> Progress {
     :whole(terrain) => (whole_areas(stamps, terrain).size, 1)
     :vast(terrain, size) => (largest(whole_areas(stamps, terrain)), size)
     :several(terrain, count) => (whole_areas(stamps, terrain).size, count)
-    :beside(landmark, terrain) => whether(stands_beside(stamps, landmark, terrain))
+    :beside(landmark, terrain) =>
+      whether(stands_beside(stamps, landmark, whole_areas(stamps, terrain)))
+    :beside_vast(landmark, terrain, size) =>
+      whether(stands_beside(stamps, landmark, at_least(size, whole_areas(stamps, terrain))))
     :runs(way, size) => (largest(lines(stamps, way)), size)
     :sights(landmark, count) => (sightings(stamps, landmark), count)
-    :line_with(count) =>
-      (lines(stamps, :railway).map(line => sightings(line, :station)).max() else 0, count)
+    :along(landmark, count, way, size) =>
+      (at_least(size, lines(stamps, way)).map(it => sightings(it, landmark)).max() else 0, count)
     :no_terrain(terrain) => whether(stamps.all(it => not it.stamp.corners.has(terrain)))
     :no_way(way) => whether(lines(stamps, way).is_empty())
     :at_most(size) => whether(stamps.size <= size)

@@ -40,7 +40,7 @@ fn demand_from(wishes: [Wish]) -> Demand {
       }
       :runs(way, _) => demand.ways.push(way)
       :beside(landmark, _) | :sights(landmark, _) => demand.landmarks.push(landmark)
-      :line_with(_) => demand.landmarks.push(:station)
+      :beside_vast(landmark, _, _) | :along(landmark, _, _, _) => demand.landmarks.push(landmark)
       else => {}
     }
   }

@@ -11,9 +11,10 @@ pub type Wish =
   | vast(Terrain, stamps: Int)
   | several(Terrain, count: Int)
   | beside(Landmark, Terrain)
+  | beside_vast(Landmark, Terrain, stamps: Int)
   | runs(Way, stamps: Int)
   | sights(Landmark, count: Int)
-  | line_with(stations: Int)
+  | along(Landmark, count: Int, Way, stamps: Int)
   | no_terrain(Terrain)
   | no_way(Way)
   | at_most(stamps: Int)
@@ -39,11 +40,13 @@ spec fn is_granted(wish: Wish, stamps: [Placed]) -> Bool {
     :vast(terrain, size) => size <= 0
       or any patch in patches(stamps, terrain) { patch.is_whole and patch.stamps.size >= size }
     :several(terrain, count) => patches(stamps, terrain).count(patch => patch.is_whole) >= count
-    :beside(landmark, terrain) => is_beside_a_whole(stamps, landmark, terrain)
+    :beside(landmark, terrain) => is_beside_a_whole(stamps, landmark, terrain, 0)
+    :beside_vast(landmark, terrain, size) => is_beside_a_whole(stamps, landmark, terrain, size)
     :runs(way, size) => size <= 0 or any route in routes(stamps, way) { route.size >= size }
     :sights(landmark, count) => sightings(stamps, landmark) >= count
-    :line_with(count) => count <= 0
-      or any line in routes(stamps, :railway) { sightings(line, :station) >= count }
+    :along(landmark, count, way, size) => count <= 0 or any route in routes(stamps, way) {
+      route.size >= size and sightings(route, landmark) >= count
+    }
     :no_terrain(terrain) => every it in stamps { not it.stamp.corners.has(terrain) }
     :no_way(way) => every it in stamps { not it.stamp.sides.has(way) }
     :at_most(size) => stamps.size <= size
@@ -53,9 +56,15 @@ spec fn is_granted(wish: Wish, stamps: [Placed]) -> Bool {
   }
 }
 
-spec fn is_beside_a_whole(stamps: [Placed], landmark: Landmark, terrain: Terrain) -> Bool {
+spec fn is_beside_a_whole(
+  stamps: [Placed],
+  landmark: Landmark,
+  terrain: Terrain,
+  size: Int,
+) -> Bool {
   any patch in patches(stamps, terrain) {
     patch.is_whole
+      and patch.stamps.size >= size
       and any it in stamps { it.stamp.landmark == landmark and patch.is_beside(it.spot) }
   }
 }
@@ -84,11 +93,15 @@ pub fn Wish.progress(self, block: Block) -> Progress {
     :whole(terrain) => (whole_patches(stamps, terrain).size, 1)
     :vast(terrain, size) => (most(whole_patches(stamps, terrain), patch => patch.stamps.size), size)
     :several(terrain, count) => (whole_patches(stamps, terrain).size, count)
-    :beside(landmark, terrain) => yes_or_no(stands_beside(stamps, landmark, terrain))
+    :beside(landmark, terrain) => yes_or_no(stands_beside(stamps, landmark, terrain, 0))
+    :beside_vast(landmark, terrain, size) =>
+      yes_or_no(stands_beside(stamps, landmark, terrain, size))
     :runs(way, size) => (most(routes(stamps, way), route => route.size), size)
     :sights(landmark, count) => (spots_with(stamps, landmark).size, count)
-    :line_with(count) =>
-      (most(routes(stamps, :railway), line => spots_with(line, :station).size), count)
+    :along(landmark, count, way, size) => {
+      long_enough = routes(stamps, way).filter(route => route.size >= size)
+      (most(long_enough, route => spots_with(route, landmark).size), count)
+    }
     :no_terrain(terrain) => yes_or_no(not stamps.any(placed => placed.stamp.corners.has(terrain)))
     :no_way(way) => yes_or_no(not stamps.any(placed => placed.stamp.sides.has(way)))
     :at_most(size) => yes_or_no(stamps.size <= size)
@@ -125,11 +138,12 @@ fn spots_with(stamps: [Placed], landmark: Landmark) -> List<Spot> {
   stamps.filter(placed => placed.stamp.landmark == landmark).map(placed => placed.spot)
 }
 
-fn stands_beside(stamps: [Placed], landmark: Landmark, terrain: Terrain) -> Bool {
-  claim result == is_beside_a_whole(stamps, landmark, terrain)
+fn stands_beside(stamps: [Placed], landmark: Landmark, terrain: Terrain, size: Int) -> Bool {
+  claim result == is_beside_a_whole(stamps, landmark, terrain, size)
 
   spots = spots_with(stamps, landmark)
-  whole_patches(stamps, terrain).any(patch => spots.any(spot => patch.is_beside(spot)))
+  whole_patches(stamps, terrain)
+    .any(patch => patch.stamps.size >= size and spots.any(spot => patch.is_beside(spot)))
 }
 
 fn is_straight(stamps: [Placed]) -> Bool {
@@ -161,10 +175,14 @@ pub fn Wish.describe(self) -> Text {
     :vast(terrain, size) => "A whole {terrain.name} across {size} stamps"
     :several(terrain, count) => "{count} whole {terrain.name}s"
     :beside(landmark, terrain) => "A {landmark.name} beside a whole {terrain.name}"
+    :beside_vast(landmark, terrain, size) =>
+      "A {landmark.name} beside a whole {terrain.name} across {size} stamps"
     :runs(way, size) => "One {way.name} through {size} stamps"
     :sights(landmark, 1) => "A {landmark.name}"
     :sights(landmark, count) => "{count} {landmark.plural}"
-    :line_with(count) => "{count} stations on one railway"
+    :along(landmark, 1, way, size) => "A {landmark.name} on a {way.name} through {size} stamps"
+    :along(landmark, count, way, size) =>
+      "{count} {landmark.plural} on one {way.name} through {size} stamps"
     :no_terrain(terrain) => "No {terrain.name}"
     :no_way(way) => "No {way.name}"
     :at_most(size) => "No more than {size} stamps"

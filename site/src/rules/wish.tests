@@ -25,10 +25,12 @@ test "each wish is met by one piece of the valley, and not by a piece that's nea
     (:beside(:station, :lake), [0, 1, 4, 5, 2], [0, 1, 5, 2]),
     (:beside(:station, :lake), [0, 1, 4, 5, 2], [0, 1, 4, 5, 6, 10, 11]),
     (:beside(:sailboat, :lake), [0, 1, 4, 5], [4]),
+    (:beside_vast(:station, :lake, 4), [0, 1, 4, 5, 2], [0, 1, 5, 2]),
     (:runs(:river, 2), [8, 9], [9, 10]),
     (:runs(:railway, 3), [2, 6, 10], [2, 3, 7, 11, 10]),
     (:sights(:station, 2), [2, 3, 7, 11], [2, 3, 7]),
-    (:line_with(2), [2, 6, 10, 11], [2, 3, 7, 11]),
+    (:along(:station, 2, :railway, 1), [2, 6, 10, 11], [2, 3, 7, 11]),
+    (:along(:station, 1, :railway, 3), [2, 6, 10], [2, 6, 7, 11]),
     (:no_terrain(:town), [8, 9], [9, 10]),
     (:no_way(:river), [4, 5], [4, 8]),
     (:at_most(2), [0, 1], [0, 1, 2]),
@@ -134,19 +136,21 @@ test "a lake doesn't reach across a strait" {
 }
 
 test Wish.describe {
-  :shows(:forest, 6)        => "6 stamps that show some forest"
-  :whole(:town)             => "A whole town"
-  :vast(:lake, 8)           => "A whole lake across 8 stamps"
-  :several(:lake, 2)        => "2 whole lakes"
-  :beside(:castle, :forest) => "A castle beside a whole forest"
-  :runs(:railway, 4)        => "One railway through 4 stamps"
-  :sights(:church, 1)       => "A church"
-  :sights(:church, 2)       => "2 churches"
-  :line_with(2)             => "2 stations on one railway"
-  :no_terrain(:town)        => "No town"
-  :no_way(:railway)         => "No railway"
-  :at_most(7)               => "No more than 7 stamps"
-  :strip(5)                 => "A straight strip of 5 or more"
-  :ring                     => "A ring of stamps around a hole"
-  :face_values(6)           => "6 different face values"
+  :shows(:forest, 6)               => "6 stamps that show some forest"
+  :whole(:town)                    => "A whole town"
+  :vast(:lake, 8)                  => "A whole lake across 8 stamps"
+  :several(:lake, 2)               => "2 whole lakes"
+  :beside(:castle, :forest)        => "A castle beside a whole forest"
+  :runs(:railway, 4)               => "One railway through 4 stamps"
+  :sights(:church, 1)              => "A church"
+  :sights(:church, 2)              => "2 churches"
+  :along(:bridge, 1, :river, 3)    => "A bridge on a river through 3 stamps"
+  :along(:station, 2, :railway, 5) => "2 stations on one railway through 5 stamps"
+  :beside_vast(:station, :town, 8) => "A station beside a whole town across 8 stamps"
+  :no_terrain(:town)               => "No town"
+  :no_way(:railway)                => "No railway"
+  :at_most(7)                      => "No more than 7 stamps"
+  :strip(5)                        => "A straight strip of 5 or more"
+  :ring                            => "A ring of stamps around a hole"
+  :face_values(6)                  => "6 different face values"
 }
