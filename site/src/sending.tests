@@ -1,5 +1,7 @@
 import test_tabs { css, open_tab, wait }
+import ./rules/helpers { game_with }
 import ./rules/robot
+import ./rules/sketch { sketch }
 import ./steps { choose_river, click_spots, launch_sailboat, mail_to_pip, pocket, stamps_on_map }
 
 with test_tabs
@@ -49,6 +51,36 @@ test "the right scene waits until it's in one piece and covers the postage" {
   expect tab.texts(css("dialog .earned")) == ["The scene"]
   tab.click("Back to the country")
   expect stamps_on_map(tab) == 7
+}
+
+test "Amara and Luis's lines are all ticked only once both stations are on a long railway" {
+  lines = sketch("""
+    .   .   .   .   .   .
+    # 3 # 3 # 3 # 3 # 3 #
+    .   .   .   .   .   .
+    # 4s# 3s# 1 # 1 # 1 #
+    .   .   .   .   .   .
+    """)
+  tab = steps.open_saved(game_with(lines, answered: 11))
+  click_spots(tab, [(0, 0), (1, 0), (2, 0), (3, 0), (4, 0), (0, 1), (1, 1)])
+  expect tab.texts(css("#letter-11 .met")) == ["One railway through 5 stamps"]
+  expect tab.texts(css("#letter-11 button:disabled")) == ["Not the scene"]
+  unticked = css("#letter-11 li:not(.met, .postscript)")
+  expect tab.texts(unticked) == ["2 stations on one railway through 5 stamps"]
+  click_spots(tab, [(2, 1), (3, 1), (4, 1)])
+  expect tab.count(unticked) == 0 and tab.is_visible("Mail to Amara and Luis")
+}
+
+// In this save, Amara and Luis have taken two stations on a short railway beside a long one.
+const old_verdict: [u8] = embed "old_verdict.json"
+
+test "a scene that would now be refused stays in the album, with its stars" {
+  tab = open_tab("/")
+  tab.store(:local, "game", old_verdict.utf8())
+  tab.reload()
+  tab.click("Album")
+  expect tab.texts(css(".contents")) == ["7 stamps, 22¢, to Amara and Luis"]
+  expect tab.texts(css("figure .stars")) == ["★★☆"] and tab.is_visible("★ 2 of 54")
 }
 
 test "a parcel that's taken back on its way gets no reply" {

@@ -118,7 +118,7 @@ pub const letters: [Letter; 18] = [
     city: "Bath",
     title: "The Full Set",
     postage: 21,
-    message: "I take no interest in scenery. It is the little numbers that I collect, and I can't abide duplicates.",
+    message: "I take no interest in scenery. It is the little numbers that I collect. I will take duplicates, but they will cost you stars.",
     wishes: [:face_values(6)],
     postscript: :at_most(6),
     reply: "Numbers all present. Caught myself looking at the view. Won't happen again.",

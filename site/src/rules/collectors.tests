@@ -1,9 +1,9 @@
-// The letters that ask for two things of the same river, railway or town.
 import ./helpers { country_of }
 import ./post { Address, Refusal, wrap }
 import ./sketch { sketch }
 
 const isambard = Address.collector(6)
+const colonel = Address.collector(9)
 const amara_and_luis = Address.collector(11)
 const mayor = Address.collector(15)
 
@@ -65,4 +65,14 @@ test "the Mayor's station has to be beside the large town" {
     """)
   expect wrap(by_the_village, mayor) fails Refusal.wish_unmet
   expect wrap(by_both, mayor).stars() == 2
+}
+
+test "the Colonel takes a duplicate and keeps back stars for it, as he says" {
+  values = sketch("""
+    .   .   .   .   .   .   .   .
+      1   2   3   4   5   6   1
+    .   .   .   .   .   .   .   .
+    """)
+  expect wrap(values[..6], colonel).stars() == 3 and wrap(values, colonel).stars() == 1
+  expect letters[9].message.ends_with("I will take duplicates, but they will cost you stars.")
 }

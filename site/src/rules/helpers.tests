@@ -1,6 +1,9 @@
+import json
 import ./country { Country }
+import ./game { Game, tray_size }
 import ./grid { Spot }
 import ./sketch { sketch }
+import ./stamp { Placed, Stamp }
 
 pub fn spot(x: Int, y: Int) -> Spot { Spot.at(x, y) else panic("that's beyond the sea") }
 
@@ -12,4 +15,26 @@ pub fn country_of(drawing: Str) -> Country {
 
   expect waiting.is_empty()
   land
+}
+
+pub fn meadow(serial: Int) -> Stamp {
+  Stamp { serial, value: 1 + serial % 9, corners: [:meadow; 4], sides: [:blank; 4] }
+}
+
+// A game with this land, whose stamps are numbered from 0. Its first few letters have been answered.
+pub fn game_with(land: [Placed], answered: Int = 0) -> Game {
+  album = List.filled_by(answered, number => {
+    sent = json.encode(Placed { spot: spot(0, 0), stamp: meadow(land.size + number) })
+    """
+      \{"block": \{"stamps": [{sent}]}, "to": \{"collector": {number}},
+      "due": 1, "grants_postscript": false}
+      """
+  })
+
+  used = land.size + answered
+  tray = List.filled_by(tray_size, slot => meadow(used + slot))
+  json.try_decode<Game>("""
+    \{"seed": 1, "issued": {used + tray_size}, "tray": {json.encode(tray)},
+    "country": \{"stamps": {json.encode(land.list())}}, "album": [{album.join(",")}]}
+    """) else panic("that isn't a game")
 }
