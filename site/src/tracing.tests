@@ -103,3 +103,20 @@ test "a stamp that's stuck inside a traced loop is judged with the rest" {
   expect scales(tab) == "6 stamps: 1 + 2 + 3 + 5 + 1 + 2 = 14¢"
   expect tab.is_visible("Mail to Odile Marchand")
 }
+
+test "a loop round nine stamps and one round the middle stamp free the ring, in either order" {
+  outer_first: List<(Int, Int)> = [
+    (4, 3), (7, 3), (7, 6), (4, 6), (4, 3), (5, 3), (5, 4), (6, 4), (6, 5), (5, 5), (5, 4),
+  ]
+  inner_first: List<(Int, Int)> = [
+    (5, 4), (6, 4), (6, 5), (5, 5), (5, 3), (7, 3), (7, 6), (4, 6), (4, 3), (5, 3),
+  ]
+  tab = open_tab("/")
+  trace_through(tab, each(outer_first, inner_first))
+  expect scales(tab) == "8 stamps: 1 + 2 + 1 + 4 + 2 + 2 + 5 + 1 = 18¢"
+  steps.point_to(tab, 5.5, 4.5)
+  expect whereabouts(tab).starts_with("Column 6, row 5")
+    and not whereabouts(tab).ends_with("inside the tear")
+  steps.point_to(tab, 5.5, 3.5)
+  expect whereabouts(tab).ends_with("inside the tear")
+}
