@@ -65,9 +65,16 @@ fn scribble(land: [Square], edit rng: Rng) -> List<Square> {
 // Every crossing of a loop that never touches itself. It starts around one stamp, and has its edges
 // pushed outward.
 fn winding_loop(land: [Square], edit rng: Rng) -> List<Square> {
-  (x, y) = land[0]
-  var round: List<Square> = [(x, y), (x + 1, y), (x + 1, y + 1), (x, y + 1)]
-  for _ in 0..rng.below(150) {
+  either_way(widened(around(land[0]), rng.below(150), edit rng), edit rng)
+}
+
+fn around(square: Square) -> List<Square> {
+  (x, y) = square
+  [(x, y), (x + 1, y), (x + 1, y + 1), (x, y + 1)]
+}
+
+fn widened(take round: List<Square>, pushes: Int, edit rng: Rng) -> List<Square> {
+  for _ in 0..pushes {
     first = rng.below(round.size)
     round = round[first..].list() + round[..first]
     (a, b, c) = (round[0], round[1], round[2])
@@ -84,7 +91,54 @@ fn winding_loop(land: [Square], edit rng: Rng) -> List<Square> {
     }
   }
 
+  round
+}
+
+fn either_way(take round: List<Square>, edit rng: Rng) -> List<Square> {
   if rng.chance(0.5) { round.reversed() } else { round }
+}
+
+fn edges_of(round: [Square]) -> List<Square> {
+  List.filled_by(round.size, i => {
+    (from, to) = (round[i], round[(i + 1) % round.size])
+    (from.0 + to.0, from.1 + to.1)
+  })
+}
+
+// An inner loop and an outer one, which may meet at crossings but share no edge.
+fn nested_loops(edit rng: Rng) -> (List<Square>, List<Square>) {
+  loop {
+    inner = widened(around((rng.between(1, 10), rng.between(1, 7))), rng.below(12), edit rng)
+    var outer = copy inner
+    for _ in 0..30 {
+      outer = widened(outer, 10, edit rng)
+      if edges_of(inner).any(edge => edges_of(outer).has(edge)) { continue }
+      return (either_way(inner, edit rng), either_way(outer, edit rng))
+    }
+  }
+}
+
+// The crossings of a straight path from the inner loop to the outer one.
+fn spoke(inner: [Square], outer: [Square], edit rng: Rng) -> List<Square> {
+  heading = rng.below(4)
+  var at = inner[rng.below(inner.size)], path = List<Square>()
+  loop {
+    if inner.has(at) { path.clear() }
+    path.push(at)
+    if outer.has(at) { return path }
+    at = across_edges(at)[heading]
+  }
+}
+
+// Goes right round a loop, and then on as far as `to`.
+fn lap(round: [Square], from: Square, to: Square) -> List<Square> {
+  start = round.find(from) else panic("that isn't on the loop")
+  var stops = List<Square>()
+  while stops.size <= round.size or stops.last() != to {
+    stops.push(round[(start + stops.size) % round.size])
+  }
+
+  stops
 }
 
 test "a scribble frees only land that it has torn loose, and frees some if there is any" (
@@ -112,6 +166,33 @@ test "a winding loop frees just the land in it, however far round it goes again"
   for overshoot in [0, rng.below(round.size), round.size, rng.below(3 * round.size)] {
     tear = traced(List.filled_by(round.size + 1 + overshoot, i => round[i % round.size]), land)
     expect squares_of(tear.piece) == fenced_in(tear, land)
+  }
+}
+
+test "an inner loop leaves a hole, in any order and however the stroke ends" (seed: u32) {
+  var rng = random.new(seed)
+  land = ragged_land(edit rng)
+  (inner, outer) = nested_loops(edit rng)
+  hole = fenced_in(traced(inner + [inner[0]], []), land)
+  ring = fenced_in(traced(outer + [outer[0]], []), land).filter(it => not hole.has(it))
+  var there = spoke(inner, outer, edit rng), back = spoke(inner, outer, edit rng)
+  if back.any(it => there.has(it)) { back = copy there }  // Two that met would close a third loop.
+  for (first, second) in [(inner, outer), (outer, inner)] {
+    (arrival, departure) = (there[there.size - 1], back[back.size - 1])
+    opening = lap(first, first[0], there[0])
+    for ending in [
+      lap(second, arrival, arrival),
+      lap(second, arrival, departure),
+      lap(second, arrival, departure) + [back[0]],
+      lap(second, arrival, departure) + lap(first, back[0], first[0]),
+    ] {
+      // An outer loop that takes in only sea doesn't count.
+      expect squares_of(traced(opening + ending, land).piece)
+        == if ring.is_empty() { hole } else { ring }
+    }
+
+    there.reverse()
+    back.reverse()
   }
 }
 
