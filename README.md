@@ -86,9 +86,12 @@ with it, and its wishes aren't judged again.
   code with the wishes, also has to agree on every letter's wishes in generated landscapes
   (judging.tests).
 - **Which piece a tear frees,** on generated tears and land with holes, bays and islets
-  (freeing.tests, tear.tests). A loop frees what's inside it, even if it's traced again, and a loop
-  within that leaves a hole. Of several loops, the longest with land in it counts. With no loop,
-  it's the part that the tear curls around, or else the smallest.
+  (freeing.tests, tear.tests). A loop frees what's inside it, even if it's traced again. An inner
+  loop that shares no edge with it leaves a hole, whichever comes first and however the stroke ends.
+  - For any stroke, count the fewest torn edges that must be crossed to reach a stamp from beyond
+    the sea. Of the stamps that need any, those that need the fewest come loose. So loops side by
+    side all count, and an outer loop that adds only sea to an inner one is ignored.
+  - With no land in a loop, it's the part that the tear curls around, or else the smallest.
 - **Undo** puts back each of the last 50 games exactly, and no more (undoing.tests).
 - **What's saved** is what the rules give, move for move, in two tabs that take turns
   (saving.tests). A tab that has missed another's moves saves nothing over them. It drops its own

@@ -1,6 +1,6 @@
 // A tear is traced from crossing to crossing along the perforations, until a piece comes loose.
 import ../art/point { Point, encloses, top_left }
-import ./grid { Crossing, Side, Spot }
+import ./grid { Crossing, Side, Spot, all_spots }
 import ./clusters { clusters }
 
 part proofs/tear
@@ -86,22 +86,21 @@ pub fn Tear.other_side(self, land: [Spot]) -> List<Spot> {
   torn.flatten().filter(spot => not @piece.has(spot))
 }
 
-// A loop frees what's inside it. A tear from coast to coast frees the side that it curls around, or
-// the smaller side if it's straight.
+// Loops free the outermost land that they enclose, so a loop within a loop leaves a hole. A tear
+// from coast to coast frees the side that it curls around, or the smaller side if it's straight.
 fn freed_by(trail: [Crossing], land: [Spot]) -> List<Spot> {
   proved require follows_perforations(trail)
   claim is_torn_loose(result, trail, land)
 
-  // The longest loop may have nothing in it, if it's out at sea or goes round twice.
-  for (start, end) in loops_longest_first(trail) {
-    looped = land.filter(spot => passes_east_of(trail, start, end, spot) % 2 == 1)
-    proof loop_tears_loose(trail, start, end, looped, land)
-    if not looped.is_empty() { return looped }
-  }
-
   parts = clusters(land, (a, b) => a.touches(b) and not runs_between(trail, a, b))
   prove every part in parts { is_torn_loose(part, trail, land) } by {
     parts_are_loose(parts, trail, land)
+  }
+
+  depths = depths_within(trail)
+  if land.map(spot => depths[spot]).filter(depth => depth > 0).min() is some(least) {
+    outermost = parts.filter(part => depths[part[0]] == least)
+    return land.filter(spot => outermost.any(part => part.has(spot)))
   }
 
   loose =
@@ -109,35 +108,35 @@ fn freed_by(trail: [Crossing], land: [Spot]) -> List<Spot> {
   loose.max_by(part => (within(trail, part).size * 100 / part.size, -part.size)) else []
 }
 
-// Each loop is the positions in the trail of two visits to one crossing.
-fn loops_longest_first(trail: [Crossing]) -> List<(Int, Int)> {
-  claim every (start, end) in result {
-    0 <= start < end < trail.size and trail[start] == trail[end]
+// A spot's depth is the fewest times that a path to it from beyond the sea has to cross the trail.
+// An edge counts once, however often and in whatever order it was traced.
+fn depths_within(trail: [Crossing]) -> Map<Spot, Int> {
+  var torn = Set<(Crossing, Crossing)>()
+  for i in 1..trail.size {
+    torn.add((trail[i - 1], trail[i]))
+    torn.add((trail[i], trail[i - 1]))
   }
 
-  var loops = List<(Int, Int)>()
-  for start, crossing in trail {
-    if trail.find_last(crossing) is some(end) and end > start { loops.push((start, end)) }
+  // Each of these is a spot to enter, the side to enter it by, and the depth outside that side.
+  var entrances = Deque<(Spot, Side, Int)>()
+  for spot in all_spots {
+    for side in Side.all {
+      if spot.beyond(side) is none { entrances.push_back((spot, side, 0)) }
+    }
   }
 
-  loops.sorted_by(((start, end)) => start - end)
-}
-
-// A loop passes due east of a spot that's inside it an odd number of times.
-fn passes_east_of(trail: [Crossing], start: Int, end: Int, spot: Spot) -> Int {
-  proved require 0 <= start <= end < trail.size
-  claim result == passes(trail, start, end, spot)
-
-  var count = 0
-  for i in start..end {
-    if is_due_east(trail[i], trail[i + 1], spot) { count += 1 }
+  var depths = Map<Spot, Int>()
+  while entrances.pop_front() is some((spot, side, outside)) {
+    is_torn = torn.has((spot.crossing(side.start()), spot.crossing(side.end())))
+    depth = if is_torn { outside + 1 } else { outside }
+    if depths.get(spot) is some(known) and known <= depth { continue }
+    depths[spot] = depth
+    for exit in Side.all {
+      if spot.beyond(exit) is some(next) { entrances.push_back((next, exit.opposite(), depth)) }
+    }
   }
 
-  count
-}
-
-fn is_due_east(from: Crossing, to: Crossing, spot: Spot) -> Bool {
-  from.x > spot.x and (from.y > spot.y) != (to.y > spot.y)
+  depths
 }
 
 fn within(outline: [Crossing], spots: [Spot]) -> List<Spot> {

@@ -58,6 +58,16 @@ test "a loop within a loop leaves a hole" {
   expect piece_of(tear) == [(0, 1), (0, 2), (1, 0), (1, 2), (2, 0), (2, 1), (2, 2)]
 }
 
+test "an inner loop that shares an edge with the outer one leaves no hole" {
+  tear = traced([(0, 0), (3, 0), (3, 3), (0, 3), (0, 0), (2, 0), (2, 1), (1, 1), (1, 0)])
+  expect tear.piece.size == 9
+}
+
+test "two loops that lie apart both come loose" {
+  tear = traced([(1, 0), (1, 1), (0, 1), (0, 0), (3, 0), (3, 2), (2, 2), (2, 0)])
+  expect piece_of(tear) == [(0, 0), (2, 0), (2, 1)]
+}
+
 test "nothing comes loose from a tear that stops short, follows the coast or is taken back" {
   expect traced([(1, 0), (1, 2)]).piece.is_empty()
   expect traced([(0, 0), (3, 0), (3, 3)]).piece.is_empty()
