@@ -19,6 +19,12 @@ pub fn Frame.around(spots: [Spot], room: F64) -> Frame {
   }
 }
 
+pub fn Frame.about(middle: Point, size: Point) -> Frame {
+  Frame { corner: middle.minus(size.times(0.5)), size }
+}
+
+pub fn Frame.middle(self) -> Point { @corner.plus(@size.times(0.5)) }
+
 pub fn Frame.view_box(self) -> Text { "{@corner.svg()} {@size.svg()}" }
 
 pub fn Frame.toward(self, other: Frame, share: F64) -> Frame {
@@ -26,14 +32,20 @@ pub fn Frame.toward(self, other: Frame, share: F64) -> Frame {
 }
 
 pub fn Frame.shows(self, spot: Spot) -> Bool {
-  offset = top_left(spot).plus(@corner.times(-1.0))
+  offset = top_left(spot).minus(@corner)
   0.0 <= offset.x <= @size.x - stamp_size and 0.0 <= offset.y <= @size.y - stamp_size
 }
 
-// The point under a pixel, when the frame is centered in a box and made as large as will fit.
+// How much one pixel spans, when the frame is centered in a box and made as large as will fit.
+pub fn Frame.pixel_size(self, box: Point) -> F64 { max(@size.x / box.x, @size.y / box.y) }
+
+// All that the box shows, which is more than the frame unless they're the same shape.
+pub fn Frame.filling(self, box: Point) -> Frame {
+  Frame.about(@middle(), box.times(@pixel_size(box)))
+}
+
 pub fn Frame.point_at(self, pixel: Point, box: Point) -> Point {
-  from_middle = pixel.plus(box.times(-0.5)).times(max(@size.x / box.x, @size.y / box.y))
-  @corner.plus(@size.times(0.5)).plus(from_middle)
+  @middle().plus(pixel.minus(box.times(0.5)).times(@pixel_size(box)))
 }
 
 test "a frame around two stamps, in a box that's too tall for it" {

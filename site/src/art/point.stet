@@ -25,6 +25,7 @@ pub fn Point.nearest_crossing(self) -> Crossing {
 }
 
 pub fn Point.plus(self, other: Point) -> Point { Point(@x + other.x, @y + other.y) }
+pub fn Point.minus(self, other: Point) -> Point { Point(@x - other.x, @y - other.y) }
 pub fn Point.times(self, factor: F64) -> Point { Point(@x * factor, @y * factor) }
 
 pub fn Point.toward(self, other: Point, share: F64) -> Point {
