@@ -26,6 +26,7 @@
 .room { height: 100%; margin: 0; padding: 0; }
 .desk { display: grid; grid-template: minmax(0, 1fr) / minmax(0, 1fr) 25rem; height: 100%; }
 .workspace { display: grid; grid-template: minmax(0, 1fr) auto auto / minmax(0, 1fr); }
+.chart { display: grid; grid-template: minmax(0, 1fr) / minmax(0, 1fr) auto; }
 
 /* Hiding the sprites with `display` would turn off their clip path and pattern. */
 .sprites { position: absolute; width: 0; height: 0; }
@@ -37,7 +38,8 @@
 
 @media (max-width: 900px) {
   .app { height: auto; min-height: 100dvh; }
-  .desk { grid-template: max(29rem, 100dvh - 19rem) 1fr / minmax(0, 1fr); }
+  .desk { grid-template: max(32rem, 100dvh - 16rem) 1fr / minmax(0, 1fr); }
+  .chart { grid-template: minmax(0, 1fr) 3rem / minmax(0, 1fr); }
 }
 
 @media (prefers-reduced-motion: reduce) {

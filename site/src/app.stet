@@ -5,6 +5,7 @@ import ./state/keys
 import ./state/mailing
 import ./state/play
 import ./views/album { Album }
+import ./views/helm { Helm }
 import ./views/letters { Letters }
 import ./views/map { CountryMap }
 import ./views/masthead { Masthead, Room }
@@ -50,7 +51,7 @@ view Page() {
 view Desk() {
   <div class="desk">
     <div class="workspace">
-      <CountryMap/>
+      <div class="chart"><CountryMap/><Helm/></div>
       <Scales/>
       <Tray/>
     </div>

@@ -21,7 +21,8 @@ pub fn meadow(serial: Int) -> Stamp {
   Stamp { serial, value: 1 + serial % 9, corners: [:meadow; 4], sides: [:blank; 4] }
 }
 
-// A game with this land, whose stamps are numbered from 0. Its first few letters have been answered.
+// A game with this land, whose stamps are numbered from 0. Its first few letters have been
+// answered.
 pub fn game_with(land: [Placed], answered: Int = 0) -> Game {
   album = List.filled_by(answered, number => {
     sent = json.encode(Placed { spot: spot(0, 0), stamp: meadow(land.size + number) })
@@ -36,5 +37,6 @@ pub fn game_with(land: [Placed], answered: Int = 0) -> Game {
   json.try_decode<Game>("""
     \{"seed": 1, "issued": {used + tray_size}, "tray": {json.encode(tray)},
     "country": \{"stamps": {json.encode(land.list())}}, "album": [{album.join(",")}]}
-    """) else panic("that isn't a game")
+    """)
+    else panic("that isn't a game")
 }

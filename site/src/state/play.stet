@@ -5,6 +5,7 @@ import widgets/toasts
 import ../rules/game { Game, Slot }
 import ../rules/grid { Spot }
 import ../rules/post { Address, Parcel, Refusal }
+import ./camera
 import ./gestures
 import ./hand
 import ./mailing
@@ -83,5 +84,7 @@ pub fn take_back() {
 }
 
 pub fn start_over() {
-  if save(new_game()) { forget_moves() }
+  if not save(new_game()) { return }
+  forget_moves()
+  camera.show_all()
 }

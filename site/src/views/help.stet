@@ -32,6 +32,10 @@ pub view Help(on.close) {
       <b>"Mail. "</b>
       "The piece must be joined along its edges, and its face values must cover the postage. The scene earns a star, and the P.S. and exact postage earn one each. To trim a coast, send any piece home."
     </p>
+    <p>
+      <b>"Zoom. "</b>
+      "The + and − buttons by the map zoom in and out, and the arrows move the view. The button with four corners shows the whole country again."
+    </p>
     <figure>
       <Specimen stamps={lakeside} label="A whole lake with a station beside it"/>
       <figcaption>

@@ -1,0 +1,189 @@
+// Zooming the map, and moving its view.
+import test_tabs { BoundingBox, BrowserTab, css, open_tab, wait }
+import ./rules/game { Game }
+import ./rules/grid { all_spots }
+import ./rules/helpers { game_with, meadow }
+import ./rules/stamp { Placed }
+import ./steps {
+  click_spots, launch_sailboat, map, open_saved, pocket, saved_game, scales, stamps_on_map,
+  trace_through,
+}
+
+with test_tabs
+
+// The stamps are numbered in reading order, and their values go round from 1¢ to 9¢.
+fn meadows(count: Int) -> Game {
+  game_with(List.filled_by(count, i => Placed { spot: all_spots[i], stamp: meadow(i) }))
+}
+
+fn full_sea_on_a_phone() -> BrowserTab {
+  tab = open_saved(meadows(108))
+  tab.resize(360, 700)
+  tab
+}
+
+fn view_of(tab: BrowserTab) -> Text { tab.attribute(map, "viewBox") else panic("it has no frame") }
+
+fn stamp_box(tab: BrowserTab, x: Int, y: Int) -> BoundingBox {
+  tab.bounding_box(css(".land .stamp[transform='translate({x * 100}.0 {y * 100}.0)'] .meadow"))
+}
+
+fn is_within(sea: BoundingBox, box: BoundingBox) -> Bool {
+  sea.x <= box.x <= sea.x + sea.width - box.width
+    and sea.y <= box.y <= sea.y + sea.height - box.height
+}
+
+fn push(tab: BrowserTab, label: Str, times: Int, by_touch: Bool = false) {
+  for _ in 0..times {
+    if by_touch { tab.tap(label) } else { tab.click(label) }
+  }
+}
+
+const every_button = [
+  "Zoom in", "Look east", "Look south", "Look west", "Look north", "Zoom out", "Zoom in",
+  "Show all",
+]
+
+test "a finger or a mouse can zoom in on each corner of the sea, and choose its stamp" {
+  set_time_limit(2m)
+  by_touch = each(true, false)
+  tab = full_sea_on_a_phone()
+  (whole, sea) = (view_of(tab), tab.bounding_box(css(".sea")))
+  for (x, y, across, down, cents) in [
+    (0, 0, "west", "north", 1),
+    (11, 0, "east", "north", 3),
+    (0, 8, "west", "south", 7),
+    (11, 8, "east", "south", 9),
+  ] {
+    push(tab, "Zoom in", 2, by_touch: by_touch)
+    expect not is_within(sea, stamp_box(tab, x, y))
+    for side in [across, down] { push(tab, "Look {side}", 2, by_touch: by_touch) }
+    stamp = stamp_box(tab, x, y)
+    expect stamp.width >= 60.0 and is_within(sea, stamp)
+    (left, top) = (stamp.x + 30.0 - sea.x, stamp.y + 30.0 - sea.y)
+    if by_touch {
+      tab.finger_down(css(".sea"), left, top)
+      tab.finger_up()
+    } else {
+      tab.point_at(css(".sea"), left, top)
+      tab.pointer_down()
+      tab.pointer_up()
+    }
+
+    push(tab, "Show all", 1, by_touch: by_touch)
+    expect view_of(tab) == whole and scales(tab) == "1 stamp: {cents}¢"
+    expect tab.attribute(css(".loose .stamp"), "transform") == "translate({x * 100}.0 {y * 100}.0)"
+    push(tab, "Mend", 1, by_touch: by_touch)
+  }
+}
+
+test "half a loop can be carried on from its red dot once the view has moved" {
+  tab = open_tab("/")
+  launch_sailboat(tab)
+  before = saved_game(tab)
+  trace_through(tab, [(4, 4), (6, 4), (6, 5), (4, 5), (4, 4)])
+  expect scales(tab) == "2 stamps: 4 + 1 = 5¢"
+  tab.click("Mend")
+  tab.click("Zoom in")
+  trace_through(tab, [(4, 4), (6, 4), (6, 5)])
+  zoomed = view_of(tab)
+  tab.click("Look north")
+  expect view_of(tab) != zoomed and tab.count(css(".trail-end")) == 1
+  trace_through(tab, [(6, 5), (4, 5), (4, 4)])
+  expect scales(tab) == "2 stamps: 4 + 1 = 5¢" and saved_game(tab) == before
+  tab.click("Undo")
+  expect stamps_on_map(tab) == 12 and tab.is_disabled("Undo")
+}
+
+test "the stamp in hand, the chosen piece and an unfinished tear outlast every button" {
+  tab = open_saved(Game(1))
+  if each(true, false) { trace_through(tab, [(3, 4), (5, 4)]) } else { click_spots(tab, [(5, 5)]) }
+  tab.click(pocket(1))
+  tab.click("Turn")
+  (trail, piece) = (tab.count(css(".trail-end")), tab.texts(css(".loose text")))
+  for label in every_button {
+    earlier = view_of(tab)
+    tab.click(label)
+    expect view_of(tab) != earlier
+    expect tab.name_of(css(".pocket[aria-pressed=true]")) == "2¢ sailboat, lake to the northeast"
+    expect tab.count(css(".trail-end")) == trail and tab.texts(css(".loose text")) == piece
+    expect saved_game(tab) == Game(1) and tab.is_disabled("Undo")
+  }
+}
+
+test "sticking, tearing, mailing and Undo leave the view where it was put" {
+  tab = open_tab("/")
+  whole = view_of(tab)
+  tab.click("Zoom in")
+  tab.click("Look east")
+  put = view_of(tab)
+  always(
+    () => view_of(tab) == put,
+    () => {
+      tab.click(pocket(2))
+      click_spots(tab, [(8, 4)])
+      trace_through(tab, [(7, 4), (7, 5)])
+      tab.click("Send home")
+      wait(1s)
+      expect stamps_on_map(tab) == 11
+      tab.click("Undo")
+      wait(1s)
+    },
+  )
+
+  // The map then follows the country again.
+  tab.click("Show all")
+  tab.click("Undo")
+  wait(1s)
+  expect view_of(tab) == whole
+}
+
+test "a reload or a fresh start shows the whole country, and a look at the album doesn't" {
+  tab = open_tab("/")
+  whole = view_of(tab)
+  for label in ["Zoom in", "Album", "Country"] { tab.click(label) }
+  expect view_of(tab) != whole
+  for label in ["Album", "Found a new country", "Start over"] { tab.click(label) }
+  expect view_of(tab) == whole
+  tab.click("Zoom in")
+  tab.reload()
+  expect view_of(tab) == whole
+}
+
+test "zooming in stops at a limit, and zooming out stops at the whole country" {
+  tab = open_tab("/")
+  whole = view_of(tab)
+  push(tab, "Zoom in", 3)
+  expect tab.attribute("Zoom in", "aria-disabled") == "true" and tab.is_enabled("Look west")
+  push(tab, "Zoom out", 2)
+  expect view_of(tab) != whole
+  tab.click("Zoom out")
+  expect view_of(tab) == whole and tab.is_disabled("Look west")
+}
+
+test "a finger that rests on the map while the view moves neither tears nor chooses" {
+  set_time_limit(2m)
+  tab = open_tab("/")
+  slides = each(true, false)
+  for label in every_button {
+    tab.finger_down(css(".sea"), 400.0, 280.0)
+    tab.press_in(label, "enter")
+    if slides { tab.finger_move(css(".sea"), 420.0, 280.0) }
+    tab.finger_up()
+    expect tab.count(css(".loose, .trail")) == 0
+  }
+}
+
+test "no button hides any of the map, in any window" {
+  set_time_limit(2m)
+  tab = open_saved(meadows(96))
+  tab.click(pocket(1))
+  for (width, height) in [(1280, 800), (910, 400), (800, 700), (360, 700)] {
+    tab.resize(width, height)
+    sea = tab.bounding_box(css(".sea"))
+    expect tab.bounding_boxes(css(".offer, .land .meadow")).count(box => is_within(sea, box)) == 108
+    others = tab.bounding_boxes(css(".sea, .scales, .letters, header"))
+    buttons = tab.bounding_boxes(css(".helm button"))
+    expect buttons.size == 7 and not buttons.any(button => others.any(it => it.overlaps(button)))
+  }
+}
