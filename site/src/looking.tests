@@ -5,8 +5,8 @@ import ./rules/grid { all_spots }
 import ./rules/helpers { game_with, meadow }
 import ./rules/stamp { Placed }
 import ./steps {
-  click_spots, launch_sailboat, map, open_saved, pocket, saved_game, scales, stamps_on_map,
-  trace_through,
+  click_spots, launch_sailboat, map, open_saved, pocket, press_all, saved_game, scales,
+  stamps_on_map, trace_through, whereabouts,
 }
 
 with test_tabs
@@ -77,6 +77,71 @@ test "a finger or a mouse can zoom in on each corner of the sea, and choose its 
   }
 }
 
+test "the keyboard can zoom in, and the view follows its cursor to each corner of the sea" {
+  set_time_limit(2m)
+  tab = full_sea_on_a_phone()
+  (whole, sea) = (view_of(tab), tab.bounding_box(css(".sea")))
+  press_all(tab, "plus plus right")
+  var x = 4, y = 3  // This is the first stamp in view.
+  for (key, times, dx, dy) in [
+    ("up", 3, 0, -1), ("left", 4, -1, 0), ("down", 8, 0, 1), ("right", 11, 1, 0), ("up", 8, 0, -1),
+  ] {
+    for _ in 0..times {
+      tab.press(key)
+      x += dx
+      y += dy
+      stamp = stamp_box(tab, x, y)
+      expect whereabouts(tab).starts_with("Column {x + 1}, row {y + 1}:")
+      expect stamp.width >= 60.0 and is_within(sea, stamp)
+    }
+  }
+
+  expect tab.count(css(".loose")) == 0
+  press_all(tab, "enter 0")
+  expect view_of(tab) == whole and scales(tab) == "1 stamp: 3¢"
+}
+
+test "zooming in keeps the cursor in view, and it can then go out to sea" {
+  tab = open_tab("/")
+  tab.press_in(map, "right")
+  press_all(tab, "plus plus plus")
+  sea = tab.bounding_box(css(".sea"))
+  expect whereabouts(tab).starts_with("Column 4, row 4:") and is_within(sea, stamp_box(tab, 3, 3))
+  press_all(tab, "left left left left up up up up")
+  expect whereabouts(tab) == "Column 1, row 1: sea"
+  expect is_within(sea, tab.bounding_box(css(".cursor")))
+}
+
+test "+ zooms in when it's typed with Shift, as the help says" {
+  tab = open_tab("/")
+  whole = view_of(tab)
+  tab.key_down("shift")
+  press_all(tab, "plus")
+  tab.key_up("shift")
+  expect view_of(tab) != whole
+  tab.click("How to play")
+  expect tab.has_text(css("dialog"), "press +, − or 0")
+}
+
+test "the view keeps still while the cursor is well inside it" {
+  tab = full_sea_on_a_phone()
+  press_all(tab, "plus plus")
+  put = view_of(tab)
+  press_all(tab, "right right down")
+  expect whereabouts(tab).starts_with("Column 6, row 5:") and view_of(tab) == put
+}
+
+test "Enter doesn't choose a stamp that the view has left behind" {
+  tab = open_tab("/")
+  tab.press_in(map, "right")
+  press_all(tab, "plus plus plus")
+  for _ in 0..9 { tab.press_in("Look east", "enter") }
+  tab.press_in(map, "enter")
+  expect tab.count(css(".loose")) == 0
+  tab.press("left")
+  expect whereabouts(tab) == "Column 11, row 4: sea"
+}
+
 test "half a loop can be carried on from its red dot once the view has moved" {
   tab = open_tab("/")
   launch_sailboat(tab)
@@ -95,15 +160,16 @@ test "half a loop can be carried on from its red dot once the view has moved" {
   expect stamps_on_map(tab) == 12 and tab.is_disabled("Undo")
 }
 
-test "the stamp in hand, the chosen piece and an unfinished tear outlast every button" {
+test "the stamp in hand, the chosen piece and an unfinished tear outlast every button and key" {
+  set_time_limit(2m)
   tab = open_saved(Game(1))
   if each(true, false) { trace_through(tab, [(3, 4), (5, 4)]) } else { click_spots(tab, [(5, 5)]) }
   tab.click(pocket(1))
   tab.click("Turn")
   (trail, piece) = (tab.count(css(".trail-end")), tab.texts(css(".loose text")))
-  for label in every_button {
+  for label in every_button.list() + ["plus", "=", "down down down down", "-", "0"] {
     earlier = view_of(tab)
-    tab.click(label)
+    if every_button.has(label) { tab.click(label) } else { press_all(tab, label) }
     expect view_of(tab) != earlier
     expect tab.name_of(css(".pocket[aria-pressed=true]")) == "2¢ sailboat, lake to the northeast"
     expect tab.count(css(".trail-end")) == trail and tab.texts(css(".loose text")) == piece

@@ -23,7 +23,15 @@ pub fn click_spots(tab: BrowserTab, spots: [(Int, Int)]) {
 }
 
 pub fn press_all(tab: BrowserTab, keys: Str) {
-  for key in keys.split(' ') { tab.press(key) }
+  for key in keys.split(' ') {
+    if key == "plus" {
+      // `press` would take a + for the one in "ctrl+z".
+      tab.key_down("+")
+      tab.key_up("+")
+    } else {
+      tab.press(key)
+    }
+  }
 }
 
 // Finishes the opening lake, by the keyboard.

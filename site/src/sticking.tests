@@ -92,7 +92,7 @@ test "the end of a drag leaves the hand as any key has left it, and the pocket s
   for i, command in keys.commands {
     drag_sailboat_to_lake(tab)
     point_to(tab, 5.5, 4.5)  // It can't be stuck here.
-    tab.press(command.keys.replace("mod", "ctrl"))
+    press_all(tab, command.keys.replace("mod", "ctrl"))
     before = held_pocket(tab)
     tab.pointer_up()
     expect (command.keys, held_pocket(tab)) == (command.keys, before)

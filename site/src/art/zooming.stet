@@ -21,6 +21,15 @@ pub fn nudged(frame: Frame, side: Side, box: Point) -> Frame {
   moved(frame, Point(F64(side.dx) * stride.x, F64(side.dy) * stride.y), 1.0, box)
 }
 
+// Moves just far enough to show the spot, with a margin.
+pub fn reaching(frame: Frame, spot: Spot, box: Point) -> Frame {
+  wanted = Frame.around([spot], margin)
+  away = wanted.middle().minus(frame.middle())
+  slack = frame.filling(box).size.minus(wanted.size).times(0.5)
+  allowed = Point(away.x.clamp(-slack.x, slack.x), away.y.clamp(-slack.y, slack.y))
+  if away == allowed { frame } else { moved(frame, away.minus(allowed), 1.0, box) }
+}
+
 // Whether stamps are larger in this frame than in the other, by more than rounding.
 pub fn is_closer(frame: Frame, other: Frame, box: Point) -> Bool {
   frame.pixel_size(box) < 0.999 * other.pixel_size(box)

@@ -48,3 +48,13 @@ test "the view stops at the edge of the sea" {
   for _ in 0..20 { frame = nudged(nudged(frame, :north, box), :west, box) }
   expect frame.filling(box).corner.svg() == "-30.0 -30.0"
 }
+
+test "the view reaches any spot from any other, at the same scale" (from: Spot, to: Spot) {
+  for box in boxes {
+    for factor in [1.5, 99.0] {
+      start = reaching(enlarged(sea, factor, box), from, box)
+      end = reaching(start, to, box)
+      expect end.filling(box).shows(to) and is_near(end.size.x, start.size.x)
+    }
+  }
+}

@@ -4,10 +4,11 @@ import page
 import ../art/frame { Frame }
 import ../art/point { Point }
 import ../art/zooming
-import ../rules/grid { Side }
+import ../rules/grid { Side, Spot }
 import ./gestures
 import ./hand
 import ./play
+import ./tearing
 
 const glide_ms = 350.0
 const zoom_step = 1.5
@@ -42,25 +43,51 @@ task glide {
   @reached = @goal
 }
 
-pub fn zoom_in() { look_at(zooming.enlarged(@shown, zoom_step, map_size())) }
+// Where the cursor can go without moving the view.
+pub fn in_view() -> Frame { @zoomed?.filling(map_size()) else @whole_country }
 
-pub fn zoom_out() {
-  wider = zooming.enlarged(@zoomed else return, 1.0 / zoom_step, map_size())
-  if zooming.is_closer(wider, @goal, map_size()) { look_at(wider) } else { show_all() }
-}
+pub type Look = closer | wider | whole | toward(Side) | following(Spot)
 
-pub fn nudge(side: Side) {
-  look_at(zooming.nudged(@zoomed else return, side, map_size()))
-}
+pub fn look(how: Look) {
+  // Looking around makes no move, and leaves the hand and the tear alone.
+  claim never uses play.save
+  claim never uses hand.pick_up
+  claim never uses tearing.trace_to
+  claim never uses tearing.toggle
 
-pub fn show_all() { look_at(none) }
+  // Reading the game counts as hearing of another tab's moves, which lets go of both.
+  claim never uses hand.put_back except [play.forget_moves]
+  claim never uses tearing.mend except [play.forget_moves]
 
-fn look_at(frame: Frame?) {
+  frame = frame_for(how)
   if frame == @zoomed { return }
   @zoomed = frame
 
   // A pointer that's still down would seem to have been dragged as far as the map has moved.
   gestures.interrupt()
+
+  // Enter mustn't act on a spot that the view has left behind.
+  if gestures.cursor is some(spot) and not in_view().shows(spot) { gestures.leave() }
+}
+
+// Returns none for the whole country.
+fn frame_for(how: Look) -> Frame? {
+  match how {
+    :closer => {
+      closer = zooming.enlarged(@shown, zoom_step, map_size())
+      match gestures.cursor {
+        some(spot) if in_view().shows(spot) => zooming.reaching(closer, spot, map_size())
+        else => closer
+      }
+    }
+    :wider => {
+      wider = zooming.enlarged(try @zoomed, 1.0 / zoom_step, map_size())
+      if zooming.is_closer(wider, @goal, map_size()) { wider } else { none }
+    }
+    :whole => none
+    :toward(side) => zooming.nudged(try @zoomed, side, map_size())
+    :following(spot) => zooming.reaching(try @zoomed, spot, map_size())
+  }
 }
 
 // In pixels.

@@ -1,7 +1,7 @@
 // What the pointer and the arrow keys do on the map.
 import page
 import ../art/point { Point }
-import ../rules/grid { Side, Spot }
+import ../rules/grid { Side, Spot, all_spots }
 import ./camera
 import ./hand
 import ./play
@@ -68,12 +68,17 @@ pub fn carry(pointer: Point) {
 pub fn leave() { @cursor = none }
 
 pub fn step(side: Side) {
+  seen = camera.in_view()
   next = match @cursor {
-    some(spot) if camera.shown.shows(spot) => spot.beyond(side)
+    some(spot) if seen.shows(spot) => spot.beyond(side)
+    _ if camera.is_zoomed =>
+      (hand.offers + play.spots + all_spots).first_where(it => seen.shows(it))
     else => (hand.offers + play.spots).first()
   }
 
-  if next is some(spot) and camera.shown.shows(spot) { @cursor = spot }
+  spot = next else return
+  camera.look(:following(spot))
+  if camera.in_view().shows(spot) { @cursor = spot }
 }
 
 pub fn choose(chosen: Spot?) {

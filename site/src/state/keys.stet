@@ -1,12 +1,13 @@
 // The keyboard shortcuts.
 import widgets/shortcuts { Command }
 import ../rules/game { Slot }
+import ./camera { Look }
 import ./gestures
 import ./hand
 import ./play
 import ./tearing
 
-pub type Order = pick_up(Slot) | turn | let_go | take_back
+pub type Order = pick_up(Slot) | turn | let_go | take_back | zoom(Look)
 
 pub const commands: List<Command<Order>> = [
   Command { id: :pick_up(0), label: "Pick up the first stamp", keys: "1" },
@@ -17,12 +18,21 @@ pub const commands: List<Command<Order>> = [
   Command { id: :turn, label: "Turn it", keys: "r" },
   Command { id: :let_go, label: "Put it back, or mend the tear", keys: "escape" },
   Command { id: :take_back, label: "Undo", keys: "mod+z" },
+  Command { id: :zoom(:closer), label: "Zoom in", keys: "plus" },
+  Command { id: :zoom(:wider), label: "Zoom out", keys: "-" },
+  Command { id: :zoom(:whole), label: "Show the whole country", keys: "0" },
+]
+
+// On many keyboards + is = with Shift, which "plus" doesn't match. The help leaves these out.
+const synonyms: List<Command<Order>> = [
+  Command { id: :zoom(:closer), label: "Zoom in", keys: "shift+plus" },
+  Command { id: :zoom(:closer), label: "Zoom in", keys: "=" },
 ]
 
 var listener = shortcuts.Listener()
 
 pub fn press(event: KeyEvent) {
-  order = @listener.press(event, commands) else return
+  order = @listener.press(event, commands + synonyms) else return
   gestures.interrupt()
   match order {
     :pick_up(slot) => {
@@ -32,5 +42,9 @@ pub fn press(event: KeyEvent) {
     :turn => if hand.held is not none { hand.turn(gestures.cursor) }
     :let_go => if hand.held is none { tearing.mend() } else { hand.put_back() }
     :take_back => play.take_back()
+    :zoom(how) => {
+      camera.look(how)
+      Window.focus("map")
+    }
   }
 }

@@ -86,5 +86,5 @@ pub fn take_back() {
 pub fn start_over() {
   if not save(new_game()) { return }
   forget_moves()
-  camera.show_all()
+  camera.look(:whole)
 }

@@ -2,23 +2,14 @@
 import icons { Icon }
 import extra/zoomable/buttons { Buttons }
 import ../rules/grid { Side }
-import ../state/camera
+import ../state/camera { Look }
 
 pub view Helm() {
   <div class="helm" role="group" aria-label="View of the map">
-    // The camera takes smaller steps than the doubling and halving that these ask for.
     <Buttons
       can_zoom_in={camera.can_zoom_in}
       can_zoom_out={camera.is_zoomed}
-      on.zoom={
-        if value > 1.0 {
-          camera.zoom_in()
-        } else if value > 0.0 {
-          camera.zoom_out()
-        } else {
-          camera.show_all()
-        }
-      }
+      on.zoom={camera.look(look_for(value))}
     />
     <div class="arrows">
       <Arrow side={:west}><Icon name={icons.arrow_left}/></Arrow>
@@ -29,13 +20,18 @@ pub view Helm() {
   </div>
 }
 
+// The buttons ask for a factor of 2, a half or 0, but the camera takes smaller steps.
+fn look_for(factor: F64) -> Look {
+  if factor > 1.0 { :closer } else if factor > 0.0 { :wider } else { :whole }
+}
+
 view Arrow(side: Side, children: view()) {
   <button
     class="icon"
     aria-label="Look {side.name}"
     title="Look {side.name}"
     disabled={not camera.is_zoomed}
-    on.click={camera.nudge(side)}
+    on.click={camera.look(:toward(side))}
   >
     children()
   </button>

@@ -34,7 +34,7 @@ pub view Help(on.close) {
     </p>
     <p>
       <b>"Zoom. "</b>
-      "The + and − buttons by the map zoom in and out, and the arrows move the view. The button with four corners shows the whole country again."
+      "Use the buttons by the map: + and − zoom, the four corners show the whole country, and the arrows move the view. On a keyboard, press +, − or 0, and the view follows the cursor."
     </p>
     <figure>
       <Specimen stamps={lakeside} label="A whole lake with a station beside it"/>
