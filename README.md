@@ -8,6 +8,8 @@ The sea closes over whatever you mail, and the scenes fill an album.
   the piece or leaves it out, and so do the arrow keys and Enter.
 - **Mail.** Each of the 18 letters gives a star for its scene, one for its P.S. and one for exact
   postage. Any piece can also be sent home for 1¢, which is how to trim a coast.
+- **Zoom.** The buttons by the map zoom in and out, show the whole country and move the view. The
+  keys are + (or =), − and 0, and the view follows the arrow keys' cursor.
 
 There's no way to lose. A stamp that fits no shore may start an island, and the sea is 12 stamps by
 9. Once every letter is answered, those short of three stars come round again. The game is saved in
@@ -19,17 +21,24 @@ the browser, and Undo goes back up to 50 moves, until the page is reloaded.
 
 It's written in Stet, whose pages are experimental, and it has been tried only in Chromium.
 
-## Questions for the owner
+## The view
 
-- **May five stamps stay in the tray?** The spec has each end up in the country or the album, but
-  the tray is always refilled. Emptying it would need an end to the game.
-- **Should the save outlast a crash?** A browser that's killed can lose the last minute of moves,
-  and two tabs that save within a few milliseconds can lose one. Curing the first means moving
-  everyone's save to another kind of storage.
-- **Should a parcel's verdict be trusted when a save is read?** It is, so that rewording a letter
-  takes no stars away. Someone who edits their save can therefore give themselves some.
-- **Should the album have pages, and the map a zoom?** The album takes about 3 seconds to open with
-  1,400 stamps in it. On a phone, a country as wide as the sea has stamps under 30 pixels across.
+The map frames the country by itself until the player zooms. Then the view stays where it's put,
+through sticking, tearing, mailing, Undo and whatever another tab does. "Show all", zooming back out
+to the country's scale, a reload or a fresh start has it follow the country again.
+
+A press zooms by half as much again, up to five times the scale of the whole sea. At 360 by 700, two
+presses make the widest country's stamps 64 pixels across. A drag on the map always tears and a
+second finger is ignored, so a pinch doesn't zoom, and nor does the wheel.
+
+## Limits
+
+- **Five stamps stay in the tray,** which is always refilled.
+- **The save is in the browser's local storage.** A browser that's killed can lose the last minute of
+  moves, and two tabs that save within a few milliseconds can lose one.
+- **A save's verdicts are trusted,** so changing a letter takes no stars away. Someone who edits
+  their save can therefore give themselves some.
+- **The album has no pages.** It takes about 3 seconds to open with 1,400 stamps in it.
 
 ## The rules, and what's proved
 
@@ -73,6 +82,9 @@ These hold of every handler on the page, if it behaves as Stet's model of pages 
 - **Only sticking, mailing, Undo and a fresh start change the saved game,** and only a letter or the
   scales can mail a piece. The compiler checks both, and that all four save through one function.
   What that saves is only tested.
+- **Changing the view doesn't itself stick, choose, tear or mail anything.** The compiler checks that
+  of camera.look, through which every zoom and move goes. That the buttons and keys do no more, and
+  that a finger resting on the map does nothing as it moves, are only tested.
 - **A fresh start always follows a yes** to "Found a new country?", which is proved.
 
 A save is checked as it's read. One with a stamp lost or copied, a broken picture, a block in pieces
@@ -99,6 +111,9 @@ with it, and its wishes aren't judged again.
 - **A stamp that's stuck to a traced piece** joins it, unless it bridges the tear, which fastens the
   piece again (freeing.tests). Every page test also checks, after each event, that a traced piece is
   still loose (tearing.stet).
+- **The zoom** reaches each corner of a full sea on a phone, by touch, mouse or keyboard alone. The
+  hand, the tear, the save and Undo outlast it, and its buttons hide none of the map (looking.tests,
+  zooming.tests).
 - **What can be reached,** at four sizes of window: the keyboard can scroll to every letter, toasts
   don't block the map, and the buttons beside the scales keep still (reaching.tests).
 - **The printer's designs, the gestures and all that the page shows.** A robot plays three games to
@@ -110,6 +125,6 @@ with it, and its wishes aren't judged again.
 In site/src, rules/ is the game and art/ lays out the drawings, both with no vars or views. state/
 has the vars, and views/ has the markup and its styles. The longer lemmas are in rules/proofs/.
 
-The page uses Stet's look, icons, dialog, toasts, tabs, shortcuts and extra/undo. It leaves
-extra/zoomable, because that pans on a drag, and here a drag tears. The map frames the country by
-itself, so a very large country is small on a phone.
+The page uses Stet's look, icons, dialog, toasts, tabs, shortcuts, extra/undo, and the rules and
+buttons of extra/zoomable. It leaves the Zoomable view itself and extra/gestures' pointers, because
+they pan on a drag, and here a drag tears.
