@@ -52,8 +52,11 @@ pub fn look(how: Look) {
   // Looking around makes no move, and leaves the hand and the tear alone.
   claim never uses play.save
   claim never uses hand.pick_up
+  claim never uses hand.turn
   claim never uses tearing.trace_to
   claim never uses tearing.toggle
+  claim never uses tearing.swap_sides
+  claim never uses tearing.allow_for
 
   // Reading the game counts as hearing of another tab's moves, which lets go of both.
   claim never uses hand.put_back except [play.forget_moves]
