@@ -8,6 +8,8 @@ The sea closes over whatever you mail, and the scenes fill an album.
   the piece or leaves it out, and so do the arrow keys and Enter.
 - **Mail.** Each of the 18 letters gives a star for its scene, one for its P.S. and one for exact
   postage. Any piece can also be sent home for 1¢, which is how to trim a coast.
+- **Order.** Stars and pieces sent home earn money. Press "Order a stamp" or O, pick a dotted square
+  and design the very stamp that you need there.
 - **Zoom.** The buttons by the map zoom in and out, show the whole country and move the view. The
   keys are + (or =), − and 0, and the view follows the arrow keys' cursor.
 
@@ -21,6 +23,34 @@ the browser, and Undo goes back up to 50 moves, until the page is reloaded.
 
 It's written in Stet, whose pages are experimental, and it has been tried only in Chromium.
 
+## The purse
+
+It starts empty, and only orders spend it. Each star pays 3¢, and a collector's later scene pays
+only for the stars that it adds. A piece sent home pays its face values less 1¢, which the scales
+show beforehand. The album has the account. A game from before there was a purse opens with all
+that its album has earned.
+
+## Ordering a stamp
+
+An order is for an empty square that shares an edge with the country. It costs 10¢, plus a face
+value from 1¢ to 9¢, plus 3¢ for a landmark or a bridge.
+
+- Whatever the stamps around it have settled is fixed, even by one that touches only its corner.
+- No river or railway leaves by a side that has lake at either end.
+- A station needs railway, a watermill river, a sailboat lake, a stag forest and a church town. A
+  windmill needs three meadow corners, a castle two and no lake, and both need four plain sides.
+- A river and a railway that run straight across each other always get a bridge, and nothing else
+  does.
+- The corners come first, then the sides, then the landmark. So choosing lake makes the sides beside
+  it plain, and a landmark goes when what it needs does. They come back if that choice is changed.
+
+Paying sticks the stamp at once and leaves the tray alone. It's one move, which Undo takes back with
+its price, and the stamp joins or fastens a traced piece as any other would.
+
+Beginning an order puts back the stamp in hand, and picking one up ends the order. While a square is
+being picked, nothing on the map tears or chooses. "Back out" or Escape costs nothing, and keeps the
+piece and the view. If the game changes meanwhile, as from another tab, nothing is ordered.
+
 ## The view
 
 The map frames the country by itself until the player zooms. Then the view stays where it's put,
@@ -28,8 +58,8 @@ through sticking, tearing, mailing, Undo and whatever another tab does. "Show al
 to the country's scale, a reload or a fresh start has it follow the country again.
 
 A press zooms by half as much again, up to five times the scale of the whole sea. At 360 by 700, two
-presses make the widest country's stamps 64 pixels across. A drag on the map always tears and a
-second finger is ignored, so a pinch doesn't zoom, and nor does the wheel.
+presses make the widest country's stamps 64 pixels across. A drag on the map never pans and a
+second finger is ignored. The zoom needs no pinch or wheel, and has neither.
 
 ## Limits
 
