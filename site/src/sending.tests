@@ -62,6 +62,7 @@ test "Amara and Luis's lines are all ticked only once both stations are on a lon
     .   .   .   .   .   .
     """)
   tab = steps.open_saved(game_with(lines, answered: 11))
+  expect tab.has_text(css("#letter-11 .message"), "Please send us two stations on one line.")
   click_spots(tab, [(0, 0), (1, 0), (2, 0), (3, 0), (4, 0), (0, 1), (1, 1)])
   expect tab.texts(css("#letter-11 .met")) == ["One railway through 5 stamps"]
   expect tab.texts(css("#letter-11 button:disabled")) == ["Not the scene"]

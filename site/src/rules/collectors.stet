@@ -138,7 +138,7 @@ pub const letters: [Letter; 18] = [
     city: "Valparaíso",
     title: "Return Ticket",
     postage: 22,
-    message: "We live at opposite ends of a railway, and share one album. Please send us both ends.",
+    message: "We live a train ride apart, and share one album. Please send us two stations on one line.",
     wishes: [:runs(:railway, 5), :along(:station, 2, :railway, 5)],
     postscript: :shows(:town, 2),
     reply: "We have decided to meet in the middle. You are invited to the wedding.",
