@@ -22,6 +22,9 @@ pub const letter_count = 18
 // Saved games refer to a letter by its place in the list, so add new ones at the end.
 pub type LetterNumber = Int where 0 <= it < letter_count
 
+pub const letter_numbers: List<LetterNumber> =
+  List.filled_by(letter_count, number => LetterNumber(number))
+
 pub const letters: [Letter; 18] = [
   Letter {
     from: "Pip Halloran, aged 8",

@@ -2,12 +2,13 @@
 // into the album. Nothing else ever happens to one.
 import json { Json }
 import random
-import ./collectors { LetterNumber, letter_count, letters }
+import ./collectors { LetterNumber, letter_numbers, letters }
 import ./country { Country }
 import ./grid { Spot }
 import ./opening
 import ./post { Address, Parcel, Refusal, most_stars, wrap }
 import ./printer
+import ./purse { best_stars, earnings, total_stars }
 import ./stamp { Placed, Stamp }
 
 pub const tray_size = 5
@@ -21,6 +22,8 @@ pub type Game {
   pub readonly tray: List<Stamp>,
   pub readonly country: Country,
   pub readonly album: List<Parcel>,
+  // What orders have cost, in cents.
+  pub readonly spent: Size = 0,
 }
   claim @tray.size == tray_size
   // Every stamp that was ever issued is in exactly one place, and there are no others.
@@ -33,6 +36,8 @@ pub type Game {
   claim every parcel in @album {
     every placed in parcel.block.stamps { placed.stamp.serial < @issued }
   }
+  // The purse is never below zero. The first case lets Stet see that every older save passes.
+  claim @spent == 0 or @spent <= earnings(@album)
 
 pub Game is Json
 
@@ -47,6 +52,8 @@ spec fn copies_among(serial: Int, stamps: [Placed]) -> Int {
 }
 
 pub fn Game.new(seed: u32) -> Game {
+  claim result.purse() == 0
+
   var land = Country(), tray = List<Stamp>(), issued: Size = 0
   for placed in opening.island {
     numbered = Placed { ..placed, stamp: Stamp { ..placed.stamp, serial: issued } }
@@ -71,7 +78,7 @@ pub fn Game.stick(edit self, slot: Slot, turns: Int, spot: Spot) -> Bool {
   spec stuck = Placed { spot, stamp: (old @tray)[slot].turned(turns) }
   claim result == (old @country).accepts(stuck)
   claim if result { @country.stamps == old @country.stamps + [stuck] } else { self == old self }
-  claim @album == old @album
+  claim @album == old @album and @spent == old @spent
   claim every other in 0..tray_size { other == slot or @tray[other] == (old @tray)[other] }
 
   proof next_serial_is_new(self)
@@ -108,6 +115,15 @@ pub fn Game.mail(edit self, tear: [Spot], to: Address) fails Refusal {
 
   claim if fails { identical(self, old self) } else { @tray == old @tray }
 
+  // Home pays the face values less 1¢, and a collector 3¢ for each star beyond their best so far.
+  claim @spent == old @spent
+  claim if succeeds {
+    @purse() - old @purse() == match to {
+      :home => inside.sum(placed => Int(placed.stamp.value)) - 1
+      :collector(number) => 3 * max(wrap(inside, to).stars() - old @stars_from(number), 0)
+    }
+  }
+
   if not @is_open(to) { fail Refusal.not_asked }
   parcel = @weigh(tear, to)
   prove every serial in 0..@issued {
@@ -138,9 +154,6 @@ fn Game.is_open(self, to: Address) -> Bool {
   }
 }
 
-const letter_numbers: List<LetterNumber> =
-  List.filled_by(letter_count, number => LetterNumber(number))
-
 // The letters that can be answered now. Once all have been, those short of stars come round again,
 // starting with whoever has waited longest.
 pub fn Game.desk(self) -> List<LetterNumber> {
@@ -168,21 +181,17 @@ pub fn Game.unanswered(self) -> List<LetterNumber> {
   letter_numbers.filter(number => @stars_from(number) == 0)
 }
 
-// Only a collector's best scene counts.
-pub fn Game.stars_from(self, number: LetterNumber) -> Int {
-  claim 0 <= result <= 3
-  claim every parcel in @album {
-    if parcel.to == :collector(number) { parcel.stars() <= result }
-  }
+pub fn Game.stars_from(self, number: LetterNumber) -> Int { best_stars(@album, number) }
 
-  claim result == 0
-    or any parcel in @album { parcel.to == :collector(number) and parcel.stars() == result }
+pub fn Game.stars(self) -> Int { total_stars(@album) }
 
-  @album.map(parcel => if parcel.to == :collector(number) { parcel.stars() } else { 0 }).max()
-    else 0
+// In cents.
+pub fn Game.purse(self) -> Int {
+  claim result == 3 * @stars() + purse.from_home(@album) - @spent
+  claim result >= 0
+
+  earnings(@album) - @spent
 }
-
-pub fn Game.stars(self) -> Int { letter_numbers.sum(number => @stars_from(number)) }
 
 pub fn Game.stamps_mailed(self) -> Int {
   claim @issued == @tray.size + @country.stamps.size + result

@@ -40,3 +40,13 @@ pub fn game_with(land: [Placed], answered: Int = 0) -> Game {
     """)
     else panic("that isn't a game")
 }
+
+pub fn spots(places: [(Int, Int)]) -> List<Spot> { places.map(((x, y)) => spot(x, y)) }
+
+// Pip has had the river, and the top row has gone home, which leaves 15¢ in the purse.
+pub fn game_with_15_cents() -> Game {
+  var earning = Game(1)
+  earning.mail(spots([(3, 4), (4, 4), (4, 5)]), :collector(0))
+  earning.mail(spots([(3, 3), (4, 3), (5, 3), (6, 3)]), :home)
+  earning
+}
