@@ -26,6 +26,7 @@
 .room { height: 100%; margin: 0; padding: 0; }
 .desk { display: grid; grid-template: minmax(0, 1fr) / minmax(0, 1fr) 25rem; height: 100%; }
 .workspace { display: grid; grid-template: minmax(0, 1fr) auto auto / minmax(0, 1fr); }
+.office { display: grid; grid-template: auto minmax(0, 1fr) / minmax(0, 1fr); }
 .chart { display: grid; grid-template: minmax(0, 1fr) / minmax(0, 1fr) auto; }
 
 /* Hiding the sprites with `display` would turn off their clip path and pattern. */

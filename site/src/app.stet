@@ -5,6 +5,7 @@ import ./state/keys
 import ./state/mailing
 import ./state/play
 import ./views/album { Album }
+import ./views/counter { Counter }
 import ./views/helm { Helm }
 import ./views/letters { Letters }
 import ./views/map { CountryMap }
@@ -55,6 +56,6 @@ view Desk() {
       <Scales/>
       <Tray/>
     </div>
-    <Letters/>
+    <div class="office"><Counter/><Letters/></div>
   </div>
 }

@@ -43,6 +43,8 @@ pub fn launch_sailboat(tab: BrowserTab) {
 
 pub fn scales(tab: BrowserTab) -> Text { tab.texts(css("#scales")).join("") }
 
+pub fn purse(tab: BrowserTab) -> Text { tab.texts(css("#purse strong")).join("") }
+
 // Drags through the crossings, a little off each one, as a hand would.
 pub fn trace_through(tab: BrowserTab, crossings: [(Int, Int)]) {
   for i, (x, y) in crossings {

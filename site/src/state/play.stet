@@ -18,6 +18,7 @@ live saved = storage.slot("game", @first_game, on.outside_change: forget_moves()
 
 pub live current = @saved.value
 pub live spots = @current.country.stamps.map(placed => placed.spot)
+pub live purse = @current.purse()
 pub live was_unreadable = @saved.is_unreadable
 pub live can_undo = @history.can_undo()
 

@@ -18,8 +18,9 @@ h3 { margin: 0; font: small-caps 700 1.3rem var(--font-heading); letter-spacing:
 p { margin: 0; }
 .progress { font-size: 1.1rem; font-style: italic; }
 
-.ledger { display: flex; justify-content: center; gap: clamp(0.75rem, 4vw, 3rem); margin: 1rem 0 0; padding: 0.6rem 0; border-block: 1px solid #a68d5f; }
-.ledger div { display: flex; flex-direction: column-reverse; justify-content: start; }
+.ledger, .account { display: flex; justify-content: center; gap: clamp(0.75rem, 4vw, 3rem); margin: 1rem 0 0; padding: 0.6rem 0; border-block: 1px solid #a68d5f; }
+.account { margin: 0; border-top: none; }
+.ledger div, .account div { display: flex; flex-direction: column-reverse; justify-content: start; }
 dt { font-size: 0.95rem; color: var(--faded); }
 dd { margin: 0; font-size: 1.6rem; line-height: 1.1; color: var(--red); }
 

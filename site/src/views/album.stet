@@ -1,7 +1,8 @@
-// Every piece that has been mailed, and an account of where all the stamps are.
+// Every piece that has been mailed, and an account of where all the stamps and cents are.
 import widgets/dialog
 import ../rules/collectors { letter_count, letters }
 import ../rules/post { Parcel }
+import ../rules/purse
 import ../state/play
 import ./canceled { Canceled }
 import ./sheet { Specimen }
@@ -33,6 +34,7 @@ pub view Album(on.restart) {
       </h2>
       <p class="progress">"{letter_count - @unanswered.size} of {letter_count} letters answered"</p>
       <Ledger/>
+      <Account/>
       <div class="mounts">
         for i, parcel in play.current.album key i { <Mount parcel={parcel}/> }
         for number in @unanswered { <p class="vacant">{letters[number].title}</p> }
@@ -56,6 +58,15 @@ view Ledger() {
     <div><dt>"in the country"</dt><dd>"{play.spots.size}"</dd></div>
     <div><dt>"in the album"</dt><dd>"{play.current.stamps_mailed()}"</dd></div>
     <div><dt>"in the tray"</dt><dd>"{play.current.tray.size}"</dd></div>
+  </dl>
+}
+
+view Account() {
+  <dl class="account">
+    <div><dt>"from stars"</dt><dd>"{purse.from_stars(play.current.album)}¢"</dd></div>
+    <div><dt>"from home"</dt><dd>"{purse.from_home(play.current.album)}¢"</dd></div>
+    <div><dt>"spent on orders"</dt><dd>"{play.current.spent}¢"</dd></div>
+    <div><dt>"left in the purse"</dt><dd>"{play.purse}¢"</dd></div>
   </dl>
 }
 

@@ -14,7 +14,8 @@ p { margin: 0 0.5rem; font: 1.05rem/1.15 var(--font-heading); text-align: center
 /* The sum's room is fixed too, so that the buttons stay where they are as it changes. */
 p:not(:only-child) { width: 28rem; }
 
-strong { font-size: 1.3em; color: var(--red); }
+strong { font-size: 1.3em; line-height: 0.8; color: var(--red); }
+small { display: inline-block; margin-left: 0.4rem; font-size: 0.9em; color: var(--faded); }
 button { flex: none; }
 
 @media (max-width: 1050px) {

@@ -1,5 +1,6 @@
 // The strip under the map, which adds up the torn piece, or says what to do next.
 import ../rules/post { postage_home }
+import ../rules/purse { home_pays }
 import ../state/hand
 import ../state/mailing
 import ../state/play
@@ -9,15 +10,19 @@ const most_terms = 12
 
 pub view Scales() {
   <div class="scales">
-    <p id="scales" role="status">
+    <p role="status">
       if hand.held is none and tearing.as_block is some(block) {
-        "{block.stamps.size.with_noun("stamp", "stamps")}: "
-        if 1 < block.stamps.size <= most_terms {
-          "{tearing.stamps.map(placed => "{placed.stamp.value}").join(" + ")} = "
-        }
-        <strong>"{block.postage()}¢"</strong>
+        <span id="scales">
+          "{block.stamps.size.with_noun("stamp", "stamps")}: "
+          if 1 < block.stamps.size <= most_terms {
+            "{tearing.stamps.map(placed => "{placed.stamp.value}").join(" + ")} = "
+          }
+          <strong>"{block.postage()}¢"</strong>
+        </span>
+        " "
+        <small id="takings">"Sending it home pays {home_pays(block)}¢."</small>
       } else {
-        {@advice}
+        <span id="scales">{@advice}</span>
       }
     </p>
     if hand.held is not none {

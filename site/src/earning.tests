@@ -1,0 +1,71 @@
+// What the page says of the purse.
+import json
+import test_tabs { css, open_tab, wait }
+import ./rules/helpers { game_with_15_cents }
+import ./steps {
+  choose_river, click_spots, mail_and_return, mail_to_pip, open_saved, purse, scales, stamps_on_map,
+}
+
+with test_tabs
+
+test "stars and pieces sent home fill the purse, and the scales say first what home pays" {
+  tab = open_tab("/")
+  expect purse(tab) == "0¢"
+  choose_river(tab)
+  mail_and_return(tab, mail_to_pip)
+  expect purse(tab) == "9¢"
+  click_spots(tab, [(3, 3), (4, 3), (5, 3), (6, 3)])
+  expect scales(tab) == "4 stamps: 3 + 1 + 2 + 1 = 7¢"
+  expect tab.is_visible("Sending it home pays 6¢.") and purse(tab) == "9¢"
+  tab.click("Send home")
+  expect purse(tab) == "15¢"
+  tab.click("Album")
+  expect tab.texts(css(".account dd")) == ["9¢", "6¢", "0¢", "15¢"]
+  tab.click("Country")
+  tab.click("Undo")
+  expect purse(tab) == "9¢"
+}
+
+// This is in the form that the page saved before it had a purse.
+const before_the_purse: [u8] = embed "before_the_purse.json"
+
+test "an older save with 25 stars, and 1¢, 7¢ and 12¢ sent home, opens with 92¢" {
+  tab = open_tab("/")
+  tab.store(:local, "game", before_the_purse.utf8())
+  tab.reload()
+  expect tab.is_visible("★ 25 of 54") and purse(tab) == "92¢"
+  tab.click("Album")
+  expect tab.texts(css(".account dd")) == ["75¢", "17¢", "0¢", "92¢"]
+}
+
+test "a save that has spent more than it earned is set aside" {
+  tab = open_tab("/")
+  overdrawn = json.encode(game_with_15_cents()).replace(`"spent":0`, `"spent":16`)
+  tab.store(:local, "game", overdrawn)
+  tab.reload()
+  expect stamps_on_map(tab) == 12
+    and purse(tab) == "0¢"
+    and scales(tab).contains("couldn't be read")
+  steps.launch_sailboat(tab)
+  expect tab.stored(:local, "game.unread") == overdrawn
+}
+
+test "the purse and what home pays are in sight beside the longest sum, and the map is no smaller" {
+  set_time_limit(2m)
+  tab = open_tab("/")
+  steps.trace_through(tab, [(3, 3), (8, 3), (8, 6), (3, 6), (3, 3)])
+
+  // The map's sizes are those that it had before there was a purse.
+  for (width, height, map_width, map_height) in [
+    (1280, 800, 836.0, 563.0), (910, 400, 466.0, 309.0), (800, 700, 800.0, 294.0),
+    (360, 700, 360.0, 291.0),
+  ] {
+    tab.resize(width, height)
+    (sea, strip) = (tab.bounding_box(css(".sea")), tab.bounding_box(css(".scales")))
+    expect sea.width >= map_width and sea.height >= map_height
+    (cents, takings) = (tab.bounding_box(css("#purse")), tab.bounding_box(css("#takings")))
+    expect cents.y + cents.height <= F64(height) and cents.x + cents.width <= F64(width)
+    expect takings.y + takings.height <= strip.y + strip.height
+    expect not tab.bounding_boxes(css(".scales button")).any(button => button.overlaps(takings))
+  }
+}
