@@ -1,15 +1,16 @@
-// A whole game. A stamp is issued to the tray, is stuck into the country, and may then be mailed
-// into the album. Nothing else ever happens to one.
+// A whole game. A stamp is issued to the tray and stuck into the country, or is ordered straight
+// into it, and may then be mailed into the album. Nothing else ever happens to one.
 import json { Json }
 import random
 import ./collectors { LetterNumber, letter_numbers, letters }
 import ./country { Country }
 import ./grid { Spot }
 import ./opening
+import ./order { is_allowed, price }
 import ./post { Address, Parcel, Refusal, most_stars, wrap }
 import ./printer
 import ./purse { best_stars, earnings, total_stars }
-import ./stamp { Placed, Stamp }
+import ./stamp { Placed, Stamp, agree }
 
 pub const tray_size = 5
 const desk_size = 3
@@ -87,6 +88,28 @@ pub fn Game.stick(edit self, slot: Slot, turns: Int, spot: Spot) -> Bool {
   var rng = random.stream(@seed, @issued)
   @tray[slot] = printer.design(@issued, @country, wishes, edit rng)
   @issued += 1
+  true
+}
+
+// Buys a stamp, which has to have the next serial number, and sticks it down. Returns false if it
+// can't be had.
+pub fn Game.order(edit self, placed: Placed) -> Bool {
+  spec land = old @country.stamps
+  claim result == (placed.stamp.serial == old @issued
+    and is_allowed(placed.stamp)
+    and price(placed.stamp) <= old @purse()
+    and (any other in land { other.spot.touches(placed.spot) })
+    and every other in land { agree(placed, other) })
+  claim if result { @country.stamps == land + [placed] } else { identical(self, old self) }
+  claim if result { @purse() == old @purse() - price(placed.stamp) and @issued == old @issued + 1 }
+  claim @tray == old @tray and @album == old @album
+
+  proof next_serial_is_new(self)
+  cost = price(placed.stamp)
+  if placed.stamp.serial != @issued or not is_allowed(placed.stamp) or cost > @purse() { return false }
+  if not (@country.is_shore(placed.spot) and @country.stick(placed)) { return false }
+  @issued += 1
+  @spent += cost
   true
 }
 

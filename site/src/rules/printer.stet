@@ -3,6 +3,7 @@
 import random { Rng }
 import ./country { Country }
 import ./grid { Corner, Side, Spot }
+import ./landmarks { suits }
 import ./stamp { FaceValue, Landmark, Stamp, Terrain, Way }
 import ./wish { Wish }
 
@@ -164,22 +165,6 @@ fn choose_landmark(stamp: Stamp, demand: Demand, edit rng: Rng) -> Landmark? {
   }
 
   none
-}
-
-fn suits(landmark: Landmark, stamp: Stamp) -> Bool {
-  is_quiet = stamp.exits(:blank).size == 4
-  meadows = stamp.corners.count(terrain => terrain == :meadow)
-  match landmark {
-    :bridge =>
-      [0, 1].any(turns => stamp.turned(turns).sides == [:river, :railway, :river, :railway])
-    :station => stamp.sides.has(:railway)
-    :watermill => stamp.sides.has(:river)
-    :sailboat => stamp.corners.has(:lake)
-    :stag => stamp.corners.has(:forest)
-    :church => stamp.corners.has(:town)
-    :castle => is_quiet and meadows >= 2 and not stamp.corners.has(:lake)
-    :windmill => is_quiet and meadows >= 3
-  }
 }
 
 const plain_values: List<FaceValue> = [1, 1, 2, 2, 3, 3, 4, 5]

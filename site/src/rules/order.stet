@@ -1,0 +1,58 @@
+// Which stamps the printer will make to order, and for how much.
+import ./grid { Side }
+import ./landmarks { is_crossing, suits }
+import ./stamp { Stamp }
+
+pub const base_price = 10
+pub const landmark_price = 3
+
+// In cents.
+pub fn price(stamp: Stamp) -> Int {
+  claim result == 10 + stamp.value + if stamp.landmark is none { 0 } else { 3 }
+
+  base_price + stamp.value + if stamp.landmark is none { 0 } else { landmark_price }
+}
+
+pub fn is_allowed(stamp: Stamp) -> Bool {
+  claim result == (keeps_off_lakes(stamp) and has_fitting_landmark(stamp))
+
+  if Side.all.any(side => is_wet(stamp, side) and stamp.way(side) != :blank) { return false }
+  if is_crossing(stamp) { return stamp.landmark == :bridge }
+  landmark = stamp.landmark else return true
+  suits(landmark, stamp)
+}
+
+// Whether the side has lake at either end.
+pub fn is_wet(stamp: Stamp, side: Side) -> Bool {
+  stamp.terrain(side.start()) == :lake or stamp.terrain(side.end()) == :lake
+}
+
+spec fn keeps_off_lakes(stamp: Stamp) -> Bool {
+  (north, east) = (stamp.way(:north) == :blank, stamp.way(:east) == :blank)
+  (south, west) = (stamp.way(:south) == :blank, stamp.way(:west) == :blank)
+  (stamp.terrain(:northwest) != :lake or (north and west))
+    and (stamp.terrain(:northeast) != :lake or (north and east))
+    and (stamp.terrain(:southeast) != :lake or (south and east))
+    and (stamp.terrain(:southwest) != :lake or (south and west))
+}
+
+spec fn has_fitting_landmark(stamp: Stamp) -> Bool {
+  is_plain = every way in stamp.sides { way == :blank }
+  meadows = stamp.corners.count(terrain => terrain == :meadow)
+  (down, across) = (stamp.way(:north), stamp.way(:west))
+  crosses = down == stamp.way(:south)
+    and across == stamp.way(:east)
+    and down != :blank
+    and across != :blank
+    and down != across
+  crosses == (stamp.landmark == :bridge) and match stamp.landmark {
+    none | some(:bridge) => true
+    some(:station) => stamp.sides.has(:railway)
+    some(:watermill) => stamp.sides.has(:river)
+    some(:sailboat) => stamp.corners.has(:lake)
+    some(:stag) => stamp.corners.has(:forest)
+    some(:church) => stamp.corners.has(:town)
+    some(:windmill) => is_plain and meadows >= 3
+    some(:castle) => is_plain and meadows >= 2 and not stamp.corners.has(:lake)
+  }
+}
