@@ -1,6 +1,7 @@
 // Which stamps the printer will make to order, and for how much.
 import ./grid { Side }
 import ./landmarks { is_crossing, suits }
+import ./printer { Draft }
 import ./stamp { Stamp }
 
 pub const base_price = 10
@@ -25,6 +26,41 @@ pub fn is_allowed(stamp: Stamp) -> Bool {
 // Whether the side has lake at either end.
 pub fn is_wet(stamp: Stamp, side: Side) -> Bool {
   stamp.terrain(side.start()) == :lake or stamp.terrain(side.end()) == :lake
+}
+
+// The stamp that the player's choices come to. What's settled comes first, then the corners, the
+// sides and the landmark, and each gives way to those before it.
+pub fn fitted(wanted: Stamp, settled: Draft) -> Stamp {
+  claim result.serial == wanted.serial and result.value == wanted.value
+  claim keeps_to(result, settled)
+
+  // Every allowed stamp can be designed, and no other unless the neighbors force it.
+  claim if is_allowed(wanted) and keeps_to(wanted, settled) { result == wanted }
+  claim is_allowed(result) or any side: Side {
+    is_wet(result, side) and settled.sides[Int(side)] is some(:river | :railway)
+  }
+
+  var stamp = Stamp { ..wanted, landmark: none }
+  for i in 0..4 { stamp.corners[i] = settled.corners[i] else wanted.corners[i] }
+  for i, side in Side.all {
+    stamp.sides[i] = settled.sides[i]
+      else if is_wet(stamp, side) { :blank } else { wanted.sides[i] }
+  }
+
+  if is_crossing(stamp) {
+    stamp.landmark = :bridge
+  } else if wanted.landmark is some(landmark) and suits(landmark, stamp) {
+    stamp.landmark = landmark
+  }
+
+  stamp
+}
+
+spec fn keeps_to(stamp: Stamp, settled: Draft) -> Bool {
+  every i in 0..4 {
+    (settled.corners[i] is none or settled.corners[i] == stamp.corners[i])
+      and (settled.sides[i] is none or settled.sides[i] == stamp.sides[i])
+  }
 }
 
 spec fn keeps_off_lakes(stamp: Stamp) -> Bool {

@@ -1,6 +1,9 @@
 import json
+import random
+import ./country { Country }
 import ./game { Game }
 import ./helpers { game_with_15_cents, spot, spots }
+import ./printer { draft_at }
 import ./sketch { sketch }
 import ./stamp { FaceValue, Placed }
 
@@ -70,4 +73,43 @@ test "a crossing has to have its bridge, and no way leaves beside a lake" {
   expect not allows(". # ./~ 1 ~/. # .") and not allows(". # ./~ 1s~/. # .")
   expect not allows("L ~ ./  1  /.   .") and not allows("L   ./# 1  /.   .")
   expect allows("L   ./  1 ~/. # .")
+}
+
+test "a stamp that touches only a corner settles it, and its lake keeps two sides plain" {
+  var playing = Game(1)
+  playing.mail(spots([(6, 3), (6, 4), (6, 5)]), :home)
+  settled = draft_at(playing.country, spot(6, 5))
+  expect settled.corners == [:meadow, :lake, none, :meadow]
+  expect settled.sides == [none, none, none, :blank]
+  rivers = Stamp { serial: 17, value: 1, corners: [:town; 4], sides: [:river; 4] }
+  expect fitted(rivers, settled) == Stamp {
+    ..rivers,
+    corners: [:meadow, :lake, :town, :meadow],
+    sides: [:blank, :blank, :river, :blank],
+  }
+}
+
+// Each design is stuck down in turn, so later ones meet neighbors that the printer would never
+// make.
+test "any choices fit any square, and just what would break the picture is fixed" (
+  seed: u32,
+  choices: [Stamp; 12],
+) {
+  var rng = random.new(seed), land = Game(1).country
+  for wanted in choices {
+    square = rng.choice(land.shore()) else panic("the sea isn't full")
+    settled = draft_at(land, square)
+    made = fitted(wanted, settled)
+    for i in 0..4 {
+      var other_corner = copy made, other_side = copy made
+      other_corner.corners[i] = if made.corners[i] == :town { :forest } else { :town }
+      other_side.sides[i] = if made.sides[i] == :river { :blank } else { :river }
+      expect land.is_continued_by(Placed { spot: square, stamp: other_corner })
+        == (settled.corners[i] is none)
+      expect land.is_continued_by(Placed { spot: square, stamp: other_side })
+        == (settled.sides[i] is none)
+    }
+
+    expect is_allowed(made) and land.stick(Placed { spot: square, stamp: made })
+  }
 }

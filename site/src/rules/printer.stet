@@ -8,7 +8,7 @@ import ./stamp { FaceValue, Landmark, Stamp, Terrain, Way }
 import ./wish { Wish }
 
 // A design in progress, with none for whatever hasn't been decided.
-type Draft { corners: [Terrain?; 4] = [none; 4], sides: [Way?; 4] = [none; 4] }
+pub data Draft { corners: [Terrain?; 4] = [none; 4], sides: [Way?; 4] = [none; 4] }
 
 // A subject is listed once more for each wish that names it, which makes it likelier to be picked.
 type Demand {
@@ -63,7 +63,7 @@ fn Draft.urgency(self, demand: Demand) -> F64 {
 }
 
 // What the stamps around a spot have already decided for it.
-fn draft_at(land: Country, spot: Spot) -> Draft {
+pub fn draft_at(land: Country, spot: Spot) -> Draft {
   var draft = Draft {}
   for other in land.stamps {
     if (other.spot.x - spot.x).abs() > 1 or (other.spot.y - spot.y).abs() > 1 { continue }
