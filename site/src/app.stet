@@ -3,9 +3,11 @@ import widgets/tabs
 import widgets/toasts
 import ./state/keys
 import ./state/mailing
+import ./state/ordering
 import ./state/play
 import ./views/album { Album }
 import ./views/counter { Counter }
+import ./views/designer { Designer }
 import ./views/helm { Helm }
 import ./views/letters { Letters }
 import ./views/map { CountryMap }
@@ -15,14 +17,23 @@ import ./views/scales { Scales }
 import ./views/sprites { Sprites }
 import ./views/tray { Tray }
 
-// Only sticking, mailing, Undo and a fresh start ever change the saved game.
-claim never uses Storage.set except [play.stick, play.mail, play.take_back, play.start_over]
+// Only sticking, ordering, mailing, Undo and a fresh start ever change the saved game.
+claim never uses Storage.set except [
+  play.stick,
+  play.order,
+  play.mail,
+  play.take_back,
+  play.start_over,
+]
 
 // They all save in the one way that looks first for another tab's moves.
 claim never uses Storage.set except [play.save]
 
 // A tear on the map mails nothing. That takes a button on a letter, or beside the scales.
 claim never uses play.mail except [Letters, Scales]
+
+// Nothing is bought except from the order form.
+claim never uses play.order except [Designer]
 
 // Nobody loses a country without saying yes to that very question.
 claim before play.start_over() {
@@ -43,6 +54,7 @@ view Page() {
         }
       </tabs.Panel>
     </main>
+    if ordering.stage is :designing(spot) { <Designer spot={spot}/> }
     if mailing.delivered is some(parcel) { <Reply parcel={parcel}/> }
     <dialog.ConfirmDialog/>
     <toasts.ToastList/>

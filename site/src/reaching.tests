@@ -53,7 +53,8 @@ test "the keyboard can scroll to the third letter in a narrow window" {
   tab = open_tab("/")
   tab.resize(800, 700)
   tab.press_in(pocket(5), "tab")
-  press_all(tab, "right right right")
+  expect tab.is_focused("Order a stamp")
+  press_all(tab, "tab right right right")
   expect becomes_true(2s, () => is_in_window(tab.bounding_box(css("#letter-2")), 800, 700))
 }
 

@@ -45,6 +45,11 @@ pub fn scales(tab: BrowserTab) -> Text { tab.texts(css("#scales")).join("") }
 
 pub fn purse(tab: BrowserTab) -> Text { tab.texts(css("#purse strong")).join("") }
 
+pub fn design_for(tab: BrowserTab, x: Int, y: Int) {
+  tab.click("Order a stamp")
+  click_spots(tab, [(x, y)])
+}
+
 // Drags through the crossings, a little off each one, as a hand would.
 pub fn trace_through(tab: BrowserTab, crossings: [(Int, Int)]) {
   for i, (x, y) in crossings {

@@ -95,18 +95,25 @@ pub fn Game.stick(edit self, slot: Slot, turns: Int, spot: Spot) -> Bool {
 // can't be had.
 pub fn Game.order(edit self, placed: Placed) -> Bool {
   spec land = old @country.stamps
-  claim result == (placed.stamp.serial == old @issued
-    and is_allowed(placed.stamp)
-    and price(placed.stamp) <= old @purse()
-    and (any other in land { other.spot.touches(placed.spot) })
-    and every other in land { agree(placed, other) })
+  claim result
+    == (placed.stamp.serial == old @issued
+      and is_allowed(placed.stamp)
+      and price(placed.stamp) <= old @purse()
+      and (any other in land { other.spot.touches(placed.spot) })
+      and every other in land { agree(placed, other) })
   claim if result { @country.stamps == land + [placed] } else { identical(self, old self) }
-  claim if result { @purse() == old @purse() - price(placed.stamp) and @issued == old @issued + 1 }
+  claim if result {
+    @purse() == old @purse() - price(placed.stamp) and @issued == old @issued + 1
+  }
+
   claim @tray == old @tray and @album == old @album
 
   proof next_serial_is_new(self)
   cost = price(placed.stamp)
-  if placed.stamp.serial != @issued or not is_allowed(placed.stamp) or cost > @purse() { return false }
+  if placed.stamp.serial != @issued or not is_allowed(placed.stamp) or cost > @purse() {
+    return false
+  }
+
   if not (@country.is_shore(placed.spot) and @country.stick(placed)) { return false }
   @issued += 1
   @spent += cost

@@ -34,5 +34,9 @@ fn terrain_needed(terrain: Terrain, stamp: Stamp) -> Need? {
 
 fn room_needed(meadows: Int, stamp: Stamp) -> Need? {
   if stamp.sides.any(way => way != :blank) { return :plain_sides }
-  if stamp.corners.count(terrain => terrain == :meadow) < meadows { :meadows(meadows) } else { none }
+  if stamp.corners.count(terrain => terrain == :meadow) < meadows {
+    :meadows(meadows)
+  } else {
+    none
+  }
 }

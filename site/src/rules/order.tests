@@ -1,6 +1,5 @@
 import json
 import random
-import ./country { Country }
 import ./game { Game }
 import ./helpers { game_with_15_cents, spot, spots }
 import ./printer { draft_at }

@@ -7,6 +7,7 @@ import ../art/zooming
 import ../rules/grid { Side, Spot }
 import ./gestures
 import ./hand
+import ./ordering
 import ./play
 import ./tearing
 
@@ -49,7 +50,7 @@ pub fn in_view() -> Frame { @zoomed?.filling(map_size()) else @whole_country }
 pub type Look = closer | wider | whole | toward(Side) | following(Spot)
 
 pub fn look(how: Look) {
-  // Looking around makes no move, and leaves the hand and the tear alone.
+  // Looking around makes no move, and leaves the hand, the tear and an order alone.
   claim never uses play.save
   claim never uses hand.pick_up
   claim never uses hand.turn
@@ -57,10 +58,12 @@ pub fn look(how: Look) {
   claim never uses tearing.toggle
   claim never uses tearing.swap_sides
   claim never uses tearing.allow_for
+  claim never uses ordering.pick
 
-  // Reading the game counts as hearing of another tab's moves, which lets go of both.
+  // Reading the game counts as hearing of another tab's moves, which lets go of them all.
   claim never uses hand.put_back except [play.forget_moves]
   claim never uses tearing.mend except [play.forget_moves]
+  claim never uses ordering.back_out except [play.forget_moves]
 
   frame = frame_for(how)
   if frame == @zoomed { return }

@@ -4,6 +4,7 @@ import ../art/point { Point }
 import ../rules/grid { Side, Spot, all_spots }
 import ./camera
 import ./hand
+import ./ordering
 import ./play
 import ./tearing
 
@@ -17,12 +18,16 @@ var press: Press? = none
 // The spot that the pointer is over, or that the arrow keys have reached.
 pub var cursor: Spot? = none
 
+// The dotted squares.
+pub live offers = hand.offers + ordering.offers
+
 // For an event that the map itself has heard.
 fn point_of(event: PointerEvent) -> Point {
   camera.shown.point_at(Point(event.x, event.y), Point(event.width, event.height))
 }
 
 pub fn pointer_down(event: PointerEvent) {
+  if ordering.is_picking { return }
   if event.button != 0 or (@press is some(other) and other.pointer != event.id) { return }
   @press = Press { pointer: event.id, from: point_of(event) }
   @cursor = point_of(event).spot()
@@ -50,6 +55,11 @@ pub fn pointer_up(event: PointerEvent) {
   if not stroke.is_tracing { choose(stroke.from.spot()) }
 }
 
+// A square is picked by the click, since one that followed a tap would land on the order form.
+pub fn click(event: PointerEvent) {
+  if ordering.is_picking { choose(point_of(event).spot()) }
+}
+
 // Forgets a press whose end the map won't hear, or shouldn't act on.
 pub fn interrupt() { @press = none }
 
@@ -71,9 +81,8 @@ pub fn step(side: Side) {
   seen = camera.in_view()
   next = match @cursor {
     some(spot) if seen.shows(spot) => spot.beyond(side)
-    _ if camera.is_zoomed =>
-      (hand.offers + play.spots + all_spots).first_where(it => seen.shows(it))
-    else => (hand.offers + play.spots).first()
+    _ if camera.is_zoomed => (@offers + play.spots + all_spots).first_where(it => seen.shows(it))
+    else => (@offers + play.spots).first()
   }
 
   spot = next else return
@@ -83,6 +92,7 @@ pub fn step(side: Side) {
 
 pub fn choose(chosen: Spot?) {
   spot = chosen else return
+  if ordering.is_picking { return ordering.pick(spot) }
   if not play.spots.has(spot) { return hand.stick_at(spot) }
   hand.put_back()
   tearing.toggle(spot)

@@ -2,6 +2,7 @@
 import ../rules/game { Slot }
 import ../rules/grid { Spot }
 import ../rules/stamp { Placed, Stamp }
+import ./ordering
 import ./play
 
 pub var slot: Slot? = none
@@ -13,6 +14,7 @@ pub live is_stray = @held is some(it) and play.current.country.is_stray(it)
 
 pub fn pick_up(chosen: Slot) {
   if @slot == chosen { return }
+  ordering.back_out()
   @turns = 0
   @slot = chosen
 }

@@ -4,10 +4,11 @@ import ../rules/game { Slot }
 import ./camera { Look }
 import ./gestures
 import ./hand
+import ./ordering
 import ./play
 import ./tearing
 
-pub type Order = pick_up(Slot) | turn | let_go | take_back | zoom(Look)
+pub type Order = pick_up(Slot) | turn | begin_order | let_go | take_back | zoom(Look)
 
 pub const commands: List<Command<Order>> = [
   Command { id: :pick_up(0), label: "Pick up the first stamp", keys: "1" },
@@ -16,7 +17,8 @@ pub const commands: List<Command<Order>> = [
   Command { id: :pick_up(3), label: "Pick up the fourth", keys: "4" },
   Command { id: :pick_up(4), label: "Pick up the fifth", keys: "5" },
   Command { id: :turn, label: "Turn it", keys: "r" },
-  Command { id: :let_go, label: "Put it back, or mend the tear", keys: "escape" },
+  Command { id: :begin_order, label: "Order a stamp", keys: "o" },
+  Command { id: :let_go, label: "Put it back, back out, or mend the tear", keys: "escape" },
   Command { id: :take_back, label: "Undo", keys: "mod+z" },
   Command { id: :zoom(:closer), label: "Zoom in", keys: "plus" },
   Command { id: :zoom(:wider), label: "Zoom out", keys: "-" },
@@ -40,6 +42,8 @@ pub fn press(event: KeyEvent) {
       Window.focus("map")
     }
     :turn => if hand.held is not none { hand.turn(gestures.cursor) }
+    :begin_order => ordering.begin()
+    :let_go if ordering.is_picking => ordering.back_out()
     :let_go => if hand.held is none { tearing.mend() } else { hand.put_back() }
     :take_back => play.take_back()
     :zoom(how) => {

@@ -5,10 +5,12 @@ import widgets/toasts
 import ../rules/game { Game, Slot }
 import ../rules/grid { Spot }
 import ../rules/post { Address, Parcel, Refusal }
+import ../rules/stamp { Placed }
 import ./camera
 import ./gestures
 import ./hand
 import ./mailing
+import ./ordering
 import ./tearing
 
 var first_game = new_game()
@@ -33,6 +35,7 @@ fn forget_moves() {
 fn let_go() {
   gestures.interrupt()
   hand.put_back()
+  ordering.back_out()
   tearing.mend()
   mailing.dismiss()
 }
@@ -65,6 +68,15 @@ pub fn stick(slot: Slot, turns: Int, spot: Spot) {
   }
 
   hand.put_back()
+}
+
+pub fn order(placed: Placed) {
+  before = copy @current
+  var next = copy before
+  if next.order(placed) and save(next) {
+    @history.record(before)
+    tearing.allow_for(placed.spot)
+  }
 }
 
 // Returns none if nothing was mailed.

@@ -1,5 +1,6 @@
-// The printer's counter, where the purse is kept.
+// The printer's counter, where the purse is kept and an order begins.
 import icons { Icon }
+import ../state/ordering
 import ../state/play
 
 pub view Counter() {
@@ -7,5 +8,10 @@ pub view Counter() {
     <p id="purse" role="status">
       <Icon name={icons.coins}/>"Purse " <strong>"{play.purse}¢"</strong>
     </p>
+    if ordering.is_picking {
+      <button on.click={ordering.back_out()}>"Back out"</button>
+    } else {
+      <button on.click={ordering.begin()}><Icon name={icons.stamp}/>"Order a stamp"</button>
+    }
   </div>
 }

@@ -7,6 +7,7 @@ import ../state/camera
 import ../state/gestures
 import ../state/hand
 import ../state/mailing
+import ../state/ordering
 import ../state/play
 import ../state/tearing
 import ./sheet { Sheet }
@@ -20,6 +21,7 @@ pub view CountryMap() {
       <Coast spots={play.spots}/>
       <Sheet stamps={play.current.country.stamps}/>
     </svg>
+    // allow(a11y): Enter and Space do what a click does.
     <svg
       id="map"
       viewBox={camera.shown.view_box()}
@@ -30,6 +32,7 @@ pub view CountryMap() {
       on.pointerdown={gestures.pointer_down(event)}
       on.pointermove={gestures.pointer_move(event)}
       on.pointerup={gestures.pointer_up(event)}
+      on.click={gestures.click(event)}
       on.pointercancel={gestures.interrupt()}
       on.pointerleave={gestures.leave()}
       on.keydown.up.prevent={gestures.step(:north)}
@@ -39,18 +42,19 @@ pub view CountryMap() {
       on.keydown.enter.prevent={gestures.choose(gestures.cursor)}
       on.keydown.space.prevent={gestures.choose(gestures.cursor)}
     >
-      if tearing.needs_showing and hand.held is none { <Guide/> }
+      if tearing.needs_showing and hand.held is none and not ordering.is_picking { <Guide/> }
       if tearing.current.trail.size > 1 { <Trail trail={tearing.current.trail}/> }
       if not tearing.stamps.is_empty() { <LoosePiece/> }
       if mailing.in_flight is some(parcel) {
         <g class="in-flight"><Sheet stamps={parcel.block.stamps}/></g>
       }
-      for spot in hand.offers key (spot.x, spot.y) { <Offer spot={spot}/> }
+      for spot in gestures.offers key (spot.x, spot.y) { <Offer spot={spot}/> }
       if gestures.cursor is some(spot) { <Cursor spot={spot}/> }
     </svg>
     <p id="whereabouts" class="sr-only" aria-live="polite">
       if gestures.cursor is some(spot) {
         {words.spot_summary(play.current.country, spot, hand.offers.has(spot))}
+        if ordering.offers.has(spot) { ", where a stamp can be ordered" }
         if tearing.current.piece.has(spot) { ", inside the tear" }
       }
     </p>

@@ -1,0 +1,109 @@
+// Picking a square, paying and backing out.
+import test_tabs { BrowserTab, css, open_tab, wait }
+import ./rules/game { Game }
+import ./rules/grid { all_spots }
+import ./rules/helpers { game_with, game_with_15_cents, meadow }
+import ./rules/stamp { Placed }
+import ./steps {
+  click_spots, design_for, map, open_saved, pocket, press_all, purse, saved_game, scales,
+  stamps_on_map, trace_through,
+}
+
+with test_tabs
+
+const form = css(".designer")
+
+test "a square that's taken, or touches only at a corner, can't be picked, and the page says why" {
+  tab = open_tab("/")
+  design_for(tab, 5, 4)
+  expect scales(tab) == "That square is taken. Pick a dotted one."
+  click_spots(tab, [(8, 5)])
+  expect scales(tab) == "That square shares no edge with the country. Pick a dotted one."
+  expect tab.count(form) == 0 and tab.count(css(".loose")) == 0 and tab.count(css(".offer")) == 13
+  click_spots(tab, [(6, 2)])
+  expect tab.count(form) == 1
+  expect tab.is_visible("The purse is 11¢ short.") and tab.is_disabled("Pay 11¢")
+}
+
+test "with no country or no room, the page says that there's no square to order for" {
+  for (count, reason) in [(0, "With no country"), (108, "The sea is full")] {
+    tab = open_saved(game_with(List.filled_by(count, i => Placed {
+      spot: all_spots[i],
+      stamp: meadow(i),
+    })))
+
+    tab.click("Order a stamp")
+    expect scales(tab).starts_with(reason) and scales(tab).contains("no square to order for")
+    expect tab.count(css(".offer")) == 0
+    tab.close()
+  }
+}
+
+// Sends the east of the island home for 14¢, and traces the river.
+fn trace_river_with_14_cents() -> BrowserTab {
+  tab = open_saved(Game(1))
+  trace_through(tab, [(5, 3), (8, 3), (8, 6), (5, 6), (5, 3)])
+  tab.click("Send home")
+  wait(1s)
+  trace_through(tab, [(3, 4), (5, 4), (5, 6)])
+  expect purse(tab) == "14¢" and scales(tab) == "3 stamps: 1 + 4 + 2 = 7¢"
+  tab
+}
+
+test "backing out in any way keeps the piece, the purse, the view and what Undo would do" {
+  set_time_limit(2m)
+  tab = trace_river_with_14_cents()
+  tab.click("Zoom in")
+  (before, view) = (saved_game(tab), tab.attribute(map, "viewBox"))
+  for (has_picked, by_key) in [(false, false), (false, true), (true, false), (true, true)] {
+    tab.click("Order a stamp")
+    trace_through(tab, [(4, 4), (5, 4), (4, 5)])  // This would have torn something else.
+    if has_picked { click_spots(tab, [(5, 4)]) }
+    expect tab.count(form) == if has_picked { 1 } else { 0 }
+    if by_key { tab.press("escape") } else { tab.click("Back out") }
+    wait(1s)
+    expect tab.count(css(".designer, .offer")) == 0 and scales(tab) == "3 stamps: 1 + 4 + 2 = 7¢"
+    expect saved_game(tab) == before and tab.attribute(map, "viewBox") == view
+  }
+
+  tab.click("Undo")
+  expect saved_game(tab) == Game(1) and tab.is_disabled("Undo")
+}
+
+test "an ordered stamp joins a traced piece, or fastens it if it bridges the tear" {
+  tab = trace_river_with_14_cents()
+  design_for(tab, 3, 5)
+  tab.click("Back out")
+  design_for(tab, 3, 5)
+  tab.click("Pay 11¢")
+  expect scales(tab) == "4 stamps: 1 + 4 + 2 + 1 = 8¢" and purse(tab) == "3¢"
+
+  tab.click("Undo")
+  tab.click(pocket(2))
+  click_spots(tab, [(2, 3)])
+  wait(1s)
+  trace_through(tab, [(3, 4), (5, 4)])
+  expect tab.count(css(".loose .stamp")) == 3
+  design_for(tab, 2, 4)
+  tab.click("Pay 11¢")
+  expect tab.count(css(".loose")) == 0 and stamps_on_map(tab) == 7
+}
+
+test "an order puts back the stamp in hand, and picking one up or making a move ends the order" {
+  tab = open_tab("/")
+  steps.choose_river(tab)
+  press_all(tab, "1 o")
+  expect tab.count(css(".pocket[aria-pressed=true]")) == 0 and tab.count(css(".offer")) == 13
+  tab.click(pocket(1))
+  expect tab.is_visible("Order a stamp") and tab.count(css(".offer")) == 6
+  tab.press("o")
+  tab.click(steps.mail_to_pip)
+  expect tab.is_visible("Order a stamp") and tab.count(css(".offer")) == 0
+}
+
+test "a double click on Pay buys one stamp" {
+  tab = open_saved(game_with_15_cents())
+  design_for(tab, 7, 5)
+  tab.double_click("Pay 11¢")
+  expect purse(tab) == "4¢" and stamps_on_map(tab) == 6
+}
