@@ -20,7 +20,7 @@ dt, dd { margin: 0; font: inherit; color: inherit; }
 .total { margin-top: 0.15rem; border-top: 1px solid; font-size: 1.15em; font-weight: 700; }
 #shortfall { min-height: 1.2em; margin: 0.2rem 0 0; font-weight: 700; color: var(--red); }
 
-.choices { grid-area: choices; margin: -3px; padding: 3px; overflow: auto; }
+.sheet > :global(.choices) { grid-area: choices; margin: -3px; padding: 3px; overflow: auto; }
 
 footer { grid-area: footer; display: flex; justify-content: end; gap: 0.5rem; margin: 0; }
 

@@ -8,6 +8,7 @@ import ../rules/printer { draft_at }
 import ../rules/stamp { Placed, Stamp }
 import ../state/ordering
 import ../state/play
+import ./choices { Choices }
 import ./sheet { Sheet }
 import ./words
 
@@ -29,14 +30,7 @@ pub view Designer(spot: Spot) {
     <div class="sheet">
       <Proof placed={@placed}/>
       <Bill stamp={@placed.stamp}/>
-      <div class="choices">
-        <label>
-          "Face value"
-          <select value={edit @wanted.value}>
-            for cents in 1..=9 { <option value="{cents}">"{cents}¢"</option> }
-          </select>
-        </label>
-      </div>
+      <Choices wanted={edit @wanted} shown={@placed.stamp} settled={@settled}/>
       <footer>
         <button on.click={ordering.back_out()}>"Back out"</button>
         <button
