@@ -1,11 +1,12 @@
 // A tab that's frozen, or in the back/forward cache, doesn't hear what the other tabs save.
 import json
-import test_tabs { BrowserTab, css }
+import test_tabs { BrowserTab, css, open_tab }
 import ./rules/game { Game }
-import ./rules/helpers { spot }
+import ./rules/helpers { game_with_15_cents, spot }
 import ./rules/robot
 import ./steps {
-  choose_river, launch_sailboat, mail_to_pip, map, open_saved, press_all, saved_game, stamps_on_map,
+  choose_river, design_for, purse, launch_sailboat, mail_to_pip, map, open_saved, press_all,
+  saved_game, stamps_on_map,
 }
 
 with test_tabs
@@ -67,4 +68,33 @@ test "a move is saved just if it's made on the newest game, and otherwise the ta
   expect stamps_on_map(tab) == newer.country.stamps.size
   expect tab.is_disabled("Undo") and tab.count(css(".loose, .offer, .in-flight")) == 0
   expect tab.has_text(css(".toast[data-kind=warning]"), "changed in another tab")
+}
+
+test "two tabs can't both spend the same cents, even if the second has missed the first's order" {
+  set_time_limit(2m)
+  is_heard = each(true, false)
+  first = open_saved(game_with_15_cents())
+  second = open_tab("/", browser: if is_heard { "tab" } else { "frozen" })
+  if not is_heard {
+    save_unheard(second, game_with_15_cents())
+    second.reload()
+  }
+
+  design_for(first, 7, 5)
+  design_for(second, 8, 4)
+  first.click("Pay 11¢")
+  ordered = saved_game(first)
+  if not is_heard {
+    save_unheard(second, ordered)
+    second.click("Pay 11¢")
+  }
+
+  for tab in [first, second] {
+    expect tab.count(css(".designer")) == 0 and purse(tab) == "4¢" and saved_game(tab) == ordered
+    expect stamps_on_map(tab) == 6
+      and tab.count(css(`.land [transform="translate(700.0 500.0)"]`)) == 1
+  }
+
+  expect second.count(css(".toast"), showing: "changed in another tab") == 1
+    and second.is_disabled("Undo")
 }

@@ -3,7 +3,14 @@
 import random { Rng }
 import test_tabs { BrowserTab, open_tab, wait }
 import ./rules/game { Game, Slot, tray_size }
-import ./steps { click_spots, map, open_saved, press_all, saved_game, stamps_on_map, trace_through }
+import ./rules/helpers { game_with_15_cents }
+import ./rules/order { fitted, price }
+import ./rules/printer { draft_at }
+import ./rules/stamp { Placed, Stamp }
+import ./steps {
+  click_spots, design_for, map, purse, open_saved, press_all, saved_game, stamps_on_map,
+  trace_through,
+}
 
 with test_tabs
 
@@ -11,6 +18,7 @@ with test_tabs
 type Step =
   | stick(Slot, choice: u8)
   | send_home(choice: u8)
+  | order(choice: u8)
   | take_back
   | start_over
   | reload
@@ -41,8 +49,7 @@ fn click_all(tab: BrowserTab, labels: [Str]) {
   for label in labels { tab.click(label) }
 }
 
-fn play(session: [Turn]) {
-  var expected = Game(1)
+fn play(session: [Turn], take expected: Game = Game(1)) {
   tabs = [open_saved(expected), open_tab("/")]
   var histories = [List<Game>(), List<Game>()]
   for turn in session {
@@ -67,6 +74,21 @@ fn play(session: [Turn]) {
         expected.mail([spot], :home)
         histories[mine].push(before)
       }
+      :order(choice) => {
+        shore = before.country.shore()
+        spot = shore[choice % shore.size]
+        plain = Stamp { serial: before.issued, value: 1, corners: [:meadow; 4], sides: [:blank; 4] }
+        ordered = Placed { spot, stamp: fitted(plain, draft_at(before.country, spot)) }
+        design_for(tab, spot.x, spot.y)
+        pay = "Pay {price(ordered.stamp)}¢"
+        if expected.order(ordered) {
+          tab.click(pay)
+          histories[mine].push(before)
+        } else {
+          expect tab.is_disabled(pay)
+          tab.click("Back out")
+        }
+      }
       :take_back => {
         tab.press_in(map, "ctrl+z")
         if histories[mine].pop() is some(earlier) { expected = earlier }
@@ -89,6 +111,7 @@ fn play(session: [Turn]) {
     for i, each_tab in tabs {
       expect saved_game(each_tab) == expected
       expect stamps_on_map(each_tab) == expected.country.stamps.size
+      expect purse(each_tab) == "{expected.purse()}¢"
       expect each_tab.is_disabled("Undo") == histories[i].is_empty()
     }
   }
@@ -98,6 +121,20 @@ test "nothing but a move changes the saved game, or what Undo takes back" {
   set_time_limit(2m)
   steps = [Step.stick(0, 0)].list() + Pastime.all.map(it => Step.idle(it)) + [Step.take_back]
   play(steps.map(step => Turn { step, in_second_tab: false }))
+}
+
+test "two tabs that take turns to order, earn and undo keep one purse" {
+  set_time_limit(2m)
+  turns: List<(Step, Bool)> = [
+    (:order(0), false), (:order(1), true), (:take_back, true), (:take_back, false),
+    (:order(2), true), (:send_home(2), false), (:send_home(2), false), (:send_home(1), true),
+    (:order(3), true), (:stick(0, 0), true), (:take_back, true), (:take_back, true),
+    (:order(4), false), (:reload, false), (:start_over, true),
+  ]
+  play(
+    turns.map(((step, in_second_tab)) => Turn { step, in_second_tab }),
+    expected: game_with_15_cents(),
+  )
 }
 
 // Moves are the likeliest, so that there's usually something to undo.

@@ -16,7 +16,7 @@ import ./tearing
 var first_game = new_game()
 var history = undo.History<Game>.new(max_steps: 50)
 
-live saved = storage.slot("game", @first_game, on.outside_change: forget_moves())
+live saved = storage.slot("game", @first_game, on.outside_change: hear_of_change())
 
 pub live current = @saved.value
 pub live spots = @current.country.stamps.map(placed => placed.spot)
@@ -25,6 +25,14 @@ pub live was_unreadable = @saved.is_unreadable
 pub live can_undo = @history.can_undo()
 
 fn new_game() -> Game { Game(u32(Random.below(1 << 32))) }
+
+fn hear_of_change() {
+  if ordering.stage is :designing(_) {
+    toasts.show("The country has changed in another tab, so nothing was ordered.", kind: :warning)
+  }
+
+  forget_moves()
+}
 
 // Once the game has been replaced, here or by another tab, Undo would erase the new one.
 fn forget_moves() {
