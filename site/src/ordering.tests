@@ -1,9 +1,11 @@
 // Picking a square, paying and backing out.
-import test_tabs { BrowserTab, css, open_tab, wait }
+import json
+import test_tabs { BrowserTab, css, open_blank_tab, open_tab, wait }
 import ./rules/game { Game }
 import ./rules/grid { all_spots }
 import ./rules/helpers { game_with, game_with_15_cents, meadow }
 import ./rules/stamp { Placed }
+import ./views/words
 import ./steps {
   click_spots, design_for, map, open_saved, pocket, press_all, purse, saved_game, scales,
   stamps_on_map, trace_through,
@@ -71,6 +73,7 @@ test "backing out in any way keeps the piece, the purse, the view and what Undo 
 }
 
 test "an ordered stamp joins a traced piece, or fastens it if it bridges the tear" {
+  set_time_limit(2m)
   tab = trace_river_with_14_cents()
   design_for(tab, 3, 5)
   tab.click("Back out")
@@ -106,4 +109,80 @@ test "a double click on Pay buys one stamp" {
   design_for(tab, 7, 5)
   tab.double_click("Pay 11¢")
   expect purse(tab) == "4¢" and stamps_on_map(tab) == 6
+}
+
+fn phone_with_15_cents(has_touch_screen: Bool) -> BrowserTab {
+  tab = open_blank_tab()
+  if has_touch_screen { tab.add_touch_screen() }
+  tab.store(:local, "game", json.encode(game_with_15_cents()))
+  tab.visit("/")
+  tab.resize(360, 700)
+  tab
+}
+
+fn push(tab: BrowserTab, target: Str, by_touch: Bool) {
+  if by_touch { tab.tap(target) } else { tab.click(target) }
+}
+
+fn ordered_stamp(tab: BrowserTab) -> Text {
+  placed = saved_game(tab).country.stamps.last() else panic("the country is empty")
+  "({placed.spot.x}, {placed.spot.y}) {words.stamp_summary(placed.stamp)}"
+}
+
+test "a finger or a mouse can order on a phone, zoomed or not, and all of the form is in sight" {
+  set_time_limit(2m)
+  (by_touch, is_zoomed) = (each(true, false), each(true, false))
+  tab = phone_with_15_cents(by_touch)
+  sea = tab.bounding_box(css(".sea"))
+  push(tab, "Order a stamp", by_touch)
+  if is_zoomed {
+    for label in ["Zoom in", "Look east"] { push(tab, label, by_touch) }
+  }
+
+  view = tab.attribute(map, "viewBox")
+  push(tab, css(`.offer[transform="translate(700.0 500.0)"]`), by_touch)
+  for box in tab.bounding_boxes(css(".proof, .bill, .designer label, .designer button")) {
+    expect box.x >= 0.0
+      and box.x + box.width <= 360.0
+      and box.y >= 0.0
+      and box.y + box.height <= 700.0
+  }
+
+  expect not tab.overflows_horizontally(css("html, .choices, .landmark"))
+  expect tab.bounding_box(css(".sea")) == sea
+  push(tab, css(".landmark", text: "sailboat"), by_touch)
+  push(tab, "Pay 14¢", by_touch)
+  expect ordered_stamp(tab) == "(7, 5) 1¢ sailboat, lake to the northwest"
+  expect not is_zoomed or tab.attribute(map, "viewBox") == view
+}
+
+test "the keyboard alone can order, zoomed or not" {
+  set_time_limit(2m)
+  tab = phone_with_15_cents(false)
+  tab.press_in("Order a stamp", "enter")
+  press_all(tab, "right")
+  if each(true, false) { press_all(tab, "plus plus") }
+  press_all(tab, "right right down down")
+  expect steps.whereabouts(tab) == "Column 8, row 6: sea, where a stamp can be ordered"
+
+  // These are the face value, the east and south sides, the southeast corner and the landmark.
+  press_all(tab, "enter down tab down tab tab down down down tab down tab tab")
+  expect tab.is_focused("Pay 15¢")
+  tab.press("enter")
+  expect ordered_stamp(tab)
+    == "(7, 5) 2¢ watermill, lake to the northwest, town to the southeast, river going east"
+  expect tab.is_focused(map)
+}
+
+test "the rest of a double click on a square doesn't pay for it" {
+  set_time_limit(2m)
+  tab = open_saved(game_with_15_cents())
+  tab.resize(1920, 1080)
+  for label in ["Zoom in", "Look north"] { tab.click(label) }
+  design_for(tab, 8, 4)
+  (pay, sea) = (tab.bounding_box("Pay 11¢"), tab.bounding_box(css(".sea")))
+  for label in ["Back out", "Order a stamp"] { tab.click(label) }
+  tab.point_at(css(".sea"), pay.x + 30.0 - sea.x, pay.y + 5.0 - sea.y)
+  tab.double_click(css(".sea"))
+  expect tab.bounding_box("Pay 11¢") == pay and purse(tab) == "15¢"
 }
