@@ -56,7 +56,7 @@ pub fn Scenery.of(stamp: Stamp, scene: Scene) -> Scenery {
     props.push(Prop { name: landmark.name, at: site })
   }
 
-  value_at = place_for_value(stamp, site)
+  value_at = place_for_value(stamp, scene, site)
   props.retain(prop => prop.at.distance(value_at) > 13.0)
   props.sort_by(prop => prop.at.y)
   Scenery { props, value_at }
@@ -93,7 +93,10 @@ fn awkwardness(landmark: Landmark, scene: Scene, site: Point) -> F64 {
   footing = [Point(-11.0, 9.0), Point(11.0, 9.0), Point(0.0, -5.0)].map(
     foot => scene.terrain_at(site.plus(foot))
   )
-  var cost = site.distance(middle) + 20.0 * max(20.0 - clearance(scene, site), 0.0)
+
+  // A boat that kept clear of a river's mouth would be pushed out of a small lake.
+  room = if home == :lake { scene.distance_to(:railway, site) } else { clearance(scene, site) }
+  var cost = site.distance(middle) + 20.0 * max(20.0 - room, 0.0)
   if way is some(neighbor) { cost += 3.0 * scene.distance_to(neighbor, site) }
   for ground in footing {
     if ground != home {
@@ -104,10 +107,14 @@ fn awkwardness(landmark: Landmark, scene: Scene, site: Point) -> F64 {
   cost
 }
 
-// The face value goes in a corner that's clear of the landmark, and on meadow if there is any.
-fn place_for_value(stamp: Stamp, landmark_at: Point) -> Point {
+// The face value goes in a corner that's clear of the landmark and of a river's mouth. It covers
+// meadow if it can, or else the ground that the stamp has most of.
+fn place_for_value(stamp: Stamp, scene: Scene, landmark_at: Point) -> Point {
   places =
     [2, 3, 1, 0].map(corner => (corner_point(corner).toward(middle, 0.41), stamp.corners[corner]))
-  best = places.min_by(((at, terrain)) => (at.distance(landmark_at) < 30.0, terrain != :meadow))
+  best = places.min_by(((at, terrain)) => {
+    plenty = stamp.corners.count(it => it == terrain)
+    (at.distance(landmark_at) < 30.0, clearance(scene, at) < 14.0, terrain != :meadow, -plenty)
+  })
   best?.0 else middle
 }
