@@ -186,3 +186,11 @@ test "the rest of a double click on a square doesn't pay for it" {
   tab.double_click(css(".sea"))
   expect tab.bounding_box("Pay 11¢") == pay and purse(tab) == "15¢"
 }
+
+test "the help explains the purse and the price" {
+  tab = open_tab("/")
+  tab.click("How to play")
+  for phrase in ["Each star puts 3¢ in your purse", "It costs 10¢, plus its face value, plus 3¢"] {
+    expect tab.has_text(css("dialog"), phrase)
+  }
+}

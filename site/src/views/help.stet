@@ -33,6 +33,14 @@ pub view Help(on.close) {
       "The piece must be joined along its edges, and its face values must cover the postage. The scene earns a star, and the P.S. and exact postage earn one each. To trim a coast, send any piece home."
     </p>
     <p>
+      <b>"Earn. "</b>
+      "Each star puts 3¢ in your purse, but only a collector's best scene counts. A piece sent home pays its face values, less 1¢ for postage."
+    </p>
+    <p>
+      <b>"Order. "</b>
+      "Press “Order a stamp”, pick a dotted square and design a stamp for it. Its neighbors fix some corners and sides, and the form says why a choice is ruled out. It costs 10¢, plus its face value, plus 3¢ for a landmark or a bridge. Paying sticks it down at once, and Undo gives the money back."
+    </p>
+    <p>
       <b>"Zoom. "</b>
       "Use the buttons by the map: + and − zoom, the four corners show the whole country, and the arrows move the view. On a keyboard, press +, − or 0, and the view follows the cursor."
     </p>
@@ -57,7 +65,7 @@ pub view Help(on.close) {
     </ul>
     <details>
       <summary>"Keyboard"</summary>
-      <p>"On the map, the arrow keys move, and Enter sticks or chooses a stamp."</p>
+      <p>"On the map, the arrow keys move, and Enter sticks or chooses a stamp, or picks the square for an order."</p>
       <shortcuts.Sheet commands={keys.commands}/>
     </details>
   </dialog.Dialog>
