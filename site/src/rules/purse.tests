@@ -1,7 +1,6 @@
 import json
 import ./game { Game }
-import ./helpers { game_with_15_cents, spot, spots }
-import ./post { wrap }
+import ./helpers { game_with, game_with_15_cents, spot, spots }
 import ./sketch { sketch }
 
 test "the purse starts empty, and stars and home both pay into it" {
@@ -20,22 +19,30 @@ test "a later scene pays only for the stars that it adds" {
     .   .   .   .
     ~ 3 ~ 3 ~ 1 ~
     .   .   .   .
-    ~ 3m~ 3 ~ 3 ~
-    .   .   .   .
     ~ 3 ~ 3 ~ 3 ~
     .   .   .   .
     ~ 3m~ 3 ~ 1 ~
     .   .   .   .
     """)
 
-  var album = List<Parcel>(), paid = List<(Int, Int)>()
-  for river in rivers.chunks(3) {
-    before = earnings(album)
-    album.push(wrap(river, :collector(0)))
-    paid.push((album[album.size - 1].stars(), earnings(album) - before))
+  // Pip has given two stars and everyone else three, so only Pip's letter comes round again.
+  var saved = json.encode(game_with(rivers, answered: 18))
+  for number in 1..18 {
+    saved = saved.replace(
+      "\"collector\":{number}},\"due\":1,\"grants_postscript\":false",
+      "\"collector\":{number}},\"due\":{1 + number % 9},\"grants_postscript\":true",
+    )
   }
 
-  expect paid == [(2, 6), (2, 0), (1, 0), (3, 3)]
+  var playing = json.decode<Game>(saved), paid = List<(Int, Int)>()
+  expect playing.stars_from(0) == 2 and playing.purse() == 53 * 3
+  for river in rivers.chunks(3) {
+    before = playing.purse()
+    playing.mail(river.map(placed => placed.spot), :collector(0))
+    paid.push((playing.album[playing.album.size - 1].stars(), playing.purse() - before))
+  }
+
+  expect paid == [(2, 0), (1, 0), (3, 3)]
 }
 
 test "a save that has spent more than it earned is refused, and one with no purse has spent nothing" {
