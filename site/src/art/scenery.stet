@@ -116,5 +116,6 @@ fn place_for_value(stamp: Stamp, scene: Scene, landmark_at: Point) -> Point {
     plenty = stamp.corners.count(it => it == terrain)
     (at.distance(landmark_at) < 30.0, clearance(scene, at) < 14.0, terrain != :meadow, -plenty)
   })
+
   best?.0 else middle
 }

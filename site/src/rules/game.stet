@@ -144,14 +144,9 @@ pub fn Game.mail(edit self, tear: [Spot], to: Address) fails Refusal {
   }
 
   claim if fails { identical(self, old self) } else { @tray == old @tray }
-
-  // Home pays the face values less 1¢, and a collector 3¢ for each star beyond their best so far.
   claim @spent == old @spent
   claim if succeeds {
-    @purse() - old @purse() == match to {
-      :home => inside.sum(placed => Int(placed.stamp.value)) - 1
-      :collector(number) => 3 * max(wrap(inside, to).stars() - old @stars_from(number), 0)
-    }
+    @purse() == old @purse() + purse.takings(old @album, wrap(inside, to))
   }
 
   if not @is_open(to) { fail Refusal.not_asked }
@@ -164,7 +159,9 @@ pub fn Game.mail(edit self, tear: [Spot], to: Address) fails Refusal {
   }
 
   @country.tear_off(tear)
+  spec sent = parcel
   @album.push(parcel)
+  proof purse.parcel_pays(old @album, sent, @album)
 }
 
 proof fn tearing_keeps(serial: Int, land: Country, tear: [Spot], torn: [Placed]) {
@@ -217,10 +214,10 @@ pub fn Game.stars(self) -> Int { total_stars(@album) }
 
 // In cents.
 pub fn Game.purse(self) -> Int {
-  claim result == 3 * @stars() + purse.from_home(@album) - @spent
+  claim result == earnings(@album) - @spent
   claim result >= 0
 
-  earnings(@album) - @spent
+  purse.from_stars(@album) + purse.from_home(@album) - @spent
 }
 
 pub fn Game.stamps_mailed(self) -> Int {

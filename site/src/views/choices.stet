@@ -27,7 +27,9 @@ pub view Choices(edit wanted: Stamp, shown: Stamp, settled: Draft) {
     </div>
     <div class="landmarks" role="radiogroup" aria-label="Landmark">
       <LandmarkField landmark={none} wanted={edit @wanted} shown={shown}/>
-      for landmark in Landmark.all { <LandmarkField landmark={landmark} wanted={edit @wanted} shown={shown}/> }
+      for landmark in Landmark.all {
+        <LandmarkField landmark={landmark} wanted={edit @wanted} shown={shown}/>
+      }
     </div>
   </div>
 }
@@ -66,7 +68,9 @@ view SideField(side: Side, edit wanted: Stamp, shown: Stamp, settled: Draft) {
       on.change={@wanted.sides[Int(side)] = value}
     >
       for way in Way.all {
-        <option value={way.name}>if way == :blank { "plain" } else { {way.name} }</option>
+        <option value={way.name}>
+          if way == :blank { "plain" } else { {way.name} }
+        </option>
       }
     </select>
   </Field>
@@ -98,7 +102,9 @@ view LandmarkField(landmark: Landmark?, edit wanted: Stamp, shown: Stamp) {
 }
 
 view Field(place: Str, excuse: Str, children: view()) {
-  <label><span class="place">{place}</span> children() <small id="why-{place}">{excuse}</small></label>
+  <label>
+    <span class="place">{place}</span> children() <small id="why-{place}">{excuse}</small>
+  </label>
 }
 
 // This is empty if the choice can be had.

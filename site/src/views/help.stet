@@ -65,7 +65,9 @@ pub view Help(on.close) {
     </ul>
     <details>
       <summary>"Keyboard"</summary>
-      <p>"On the map, the arrow keys move, and Enter sticks or chooses a stamp, or picks the square for an order."</p>
+      <p>
+        "On the map, the arrow keys move, and Enter sticks or chooses a stamp, or picks the square for an order."
+      </p>
       <shortcuts.Sheet commands={keys.commands}/>
     </details>
   </dialog.Dialog>
