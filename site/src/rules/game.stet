@@ -208,7 +208,11 @@ pub fn Game.unanswered(self) -> List<LetterNumber> {
   letter_numbers.filter(number => @stars_from(number) == 0)
 }
 
-pub fn Game.stars_from(self, number: LetterNumber) -> Int { best_stars(@album, number) }
+pub fn Game.stars_from(self, number: LetterNumber) -> Int {
+  claim result == best_stars(@album, number)
+
+  best_stars(@album, number)
+}
 
 pub fn Game.stars(self) -> Int { total_stars(@album) }
 
