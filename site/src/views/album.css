@@ -23,6 +23,7 @@ p { margin: 0; }
 .ledger div, .account div { display: flex; flex-direction: column-reverse; justify-content: start; }
 dt { font-size: 0.95rem; color: var(--faded); }
 dd { margin: 0; font-size: 1.6rem; line-height: 1.1; color: var(--red); }
+.account dd { font-size: clamp(1.2rem, 5vw, 1.6rem); }
 
 .mounts { display: grid; grid-template-columns: repeat(auto-fill, minmax(min(18rem, 100%), 1fr)); gap: 2rem; margin: 2rem 0; }
 figure { display: grid; grid-template: 1fr auto / minmax(0, 1fr); gap: 0.8rem; margin: 0; padding: 1.5rem 1.25rem 0; }
