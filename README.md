@@ -7,7 +7,7 @@ The sea closes over whatever you mail, and the scenes fill an album.
 - **Tear.** Drag along the perforations, from coast to coast or in a loop. A click adds one stamp to
   the piece or leaves it out, and so do the arrow keys and Enter.
 - **Mail.** Each of the 18 letters gives a star for its scene, one for its P.S. and one for exact
-  postage. Any piece can also be sent home for 1¢, which is how to trim a coast.
+  postage. Any piece can also be sent home, which is how to trim a coast.
 - **Order.** Stars and pieces sent home earn money. Press "Order a stamp" or O, pick a dotted square
   and design the very stamp that you need there.
 - **Zoom.** The buttons by the map zoom in and out, show the whole country and move the view. The
@@ -54,8 +54,8 @@ piece and the view. If the game changes meanwhile, as from another tab, nothing 
 ## The view
 
 The map frames the country by itself until the player zooms. Then the view stays where it's put,
-through sticking, tearing, mailing, Undo and whatever another tab does. "Show all", zooming back out
-to the country's scale, a reload or a fresh start has it follow the country again.
+through sticking, ordering, tearing, mailing, Undo and whatever another tab does. "Show all",
+zooming back out to the country's scale, a reload or a fresh start has it follow the country again.
 
 A press zooms by half as much again, up to five times the scale of the whole sea. At 360 by 700, two
 presses make the widest country's stamps 64 pixels across. A drag on the map never pans and a
@@ -64,10 +64,12 @@ second finger is ignored. The zoom needs no pinch or wheel, and has neither.
 ## Limits
 
 - **Five stamps stay in the tray,** which is always refilled.
-- **The save is in the browser's local storage.** A browser that's killed can lose the last minute of
-  moves, and two tabs that save within a few milliseconds can lose one.
+- **The save is in the browser's local storage.** A browser that's killed can lose the last minute
+  of moves, and two tabs that save within a few milliseconds can lose one.
 - **A save's verdicts are trusted,** so changing a letter takes no stars away. Someone who edits
-  their save can therefore give themselves some.
+  their save can therefore give themselves some, and the money that they pay.
+- **Only the total that orders have cost is saved.** A version of the page from before the purse
+  drops it when it saves, which refunds those orders.
 - **The album has no pages.** It takes about 3 seconds to open with 1,400 stamps in it.
 
 ## The rules, and what's proved
@@ -98,7 +100,19 @@ call won't panic or hang.
   side" are only tested.
 - **Every stamp ends up in the country or the album.** Apart from the five that are waiting in the
   tray, each stamp that has been issued is in just one of the two. Sticking moves only the chosen
-  stamp, and mailing only those inside the tear (game.stet).
+  stamp, an order issues only its own, and mailing moves only those inside the tear (game.stet).
+- **The purse is exactly what stars and home have paid, less what orders have cost,** and is never
+  below zero. It starts empty. A piece sent home adds its face values less 1¢, a scene adds 3¢ for
+  each star beyond that collector's best, and sticking spends nothing (purse.stet, game.stet).
+  The amounts that the page shows are only tested.
+- **An order sticks just the stamp that was asked for and takes just its price, or changes
+  nothing.** It goes through exactly when the square shares an edge with the country, and the stamp
+  continues the picture, keeps the rules for lakes and landmarks, has the next serial number and can
+  be afforded. The tray and the album stay as they were (order.stet, game.stet). That the form asks
+  for the stamp and the price that it shows is only tested.
+- **The player's choices can make every allowed stamp** that keeps to what's fixed. They make no
+  other, unless an edited save has a neighbor's river or railway beside a lake (order.stet). Finding
+  what the neighbors have fixed, and the reasons that the form gives, are only tested.
 - **The picture is continuous.** No stamp lies on another, and neighbors show the same ground, river
   or railway wherever they meet. A stamp that matches may always go beside another, and turning one
   turns its ground and its ways together (stamp.stet, country.stet). Drawing that picture is only
@@ -109,17 +123,17 @@ call won't panic or hang.
 
 These hold of every handler on the page, if it behaves as Stet's model of pages says (app.stet).
 
-- **Only sticking, mailing, Undo and a fresh start change the saved game,** and only a letter or the
-  scales can mail a piece. The compiler checks both, and that all four save through one function.
-  What that saves is only tested.
-- **Changing the view doesn't itself stick, choose, tear or mail anything.** The compiler checks that
-  of camera.look, through which every zoom and move goes. That the buttons and keys do no more, and
-  that a finger resting on the map does nothing as it moves, are only tested.
+- **Only sticking, ordering, mailing, Undo and a fresh start change the saved game.** Only a letter
+  or the scales can mail a piece, and only the order form can buy a stamp. The compiler checks all
+  that, and that all five save through one function. What that saves is only tested.
+- **Changing the view doesn't itself stick, order, choose, tear or mail anything.** The compiler
+  checks that of camera.look, through which every zoom and move goes. That the buttons and keys do
+  no more, and that a finger resting on the map does nothing as it moves, are only tested.
 - **A fresh start always follows a yes** to "Found a new country?", which is proved.
 
-A save is checked as it's read. One with a stamp lost or copied, a broken picture, a block in pieces
-or an underpaid parcel is set aside for a new game. A parcel is held to the postage that's saved
-with it, and its wishes aren't judged again.
+A save is checked as it's read. One with a stamp lost or copied, a broken picture, a block in
+pieces, an underpaid parcel or more spent than earned is set aside for a new game. A parcel is held
+to the postage that's saved with it, and its wishes aren't judged again.
 
 ## What's only tested
 
@@ -141,6 +155,13 @@ with it, and its wishes aren't judged again.
 - **A stamp that's stuck to a traced piece** joins it, unless it bridges the tear, which fastens the
   piece again (freeing.tests). Every page test also checks, after each event, that a traced piece is
   still loose (tearing.stet).
+- **Ordering** works by touch, mouse or keyboard alone, zoomed or not, at 360 by 700, where the map
+  is as large as it was. Backing out changes nothing, and two tabs can't spend the same cents
+  (ordering.tests, designing.tests, earning.tests, lagging.tests). The form's lists are the
+  browser's own, and no test opens one by touch or mouse.
+- **Every allowed design is drawn soundly.** On each of the 31,973, with one scattering of its
+  scenery, only a boat stands in the lake, and the face value and the landmark keep clear of each
+  other and of the railway. A river meets a railway only at a bridge (scene.tests).
 - **The zoom** reaches each corner of a full sea on a phone, by touch, mouse or keyboard alone. The
   hand, the tear, the save and Undo outlast it, and its buttons hide none of the map (looking.tests,
   zooming.tests).
@@ -157,4 +178,5 @@ has the vars, and views/ has the markup and its styles. The longer lemmas are in
 
 The page uses Stet's look, icons, dialog, toasts, tabs, shortcuts, extra/undo, and the rules and
 buttons of extra/zoomable. It leaves the Zoomable view itself and extra/gestures' pointers, because
-they pan on a drag, and here a drag tears.
+they pan on a drag, and here a drag tears. The order form has plain lists and radio buttons, which
+are too short to need a combobox or a menu.
