@@ -209,7 +209,13 @@ pub fn Game.unanswered(self) -> List<LetterNumber> {
 }
 
 pub fn Game.stars_from(self, number: LetterNumber) -> Int {
-  claim result == best_stars(@album, number)
+  claim 0 <= result <= 3
+  claim every parcel in @album {
+    if parcel.to == :collector(number) { parcel.stars() <= result }
+  }
+
+  claim result == 0
+    or any parcel in @album { parcel.to == :collector(number) and parcel.stars() == result }
 
   best_stars(@album, number)
 }

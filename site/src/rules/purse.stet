@@ -8,12 +8,6 @@ const cents_per_star = 3
 // Only a collector's best scene counts.
 pub fn best_stars(album: [Parcel], number: LetterNumber) -> Int {
   claim 0 <= result <= 3
-  claim every parcel in album {
-    if parcel.to == :collector(number) { parcel.stars() <= result }
-  }
-
-  claim result == 0
-    or any parcel in album { parcel.to == :collector(number) and parcel.stars() == result }
 
   album.map(parcel => if parcel.to == :collector(number) { parcel.stars() } else { 0 }).max() else 0
 }
@@ -40,7 +34,11 @@ pub fn from_home(album: [Parcel]) -> Int {
   album.sum(parcel => if parcel.to == :home { home_pays(parcel.block) } else { 0 })
 }
 
-pub spec fn earnings(album: [Parcel]) -> Int { owed_for_stars(album) + owed_by_home(album) }
+pub spec fn earnings(album: [Parcel]) -> Int {
+  claim result >= 0
+
+  owed_for_stars(album) + owed_by_home(album)
+}
 
 spec fn owed_for_stars(album: [Parcel]) -> Int {
   3 * letter_numbers.sum(number => best_stars(album, number))
