@@ -8,6 +8,8 @@ The sea closes over whatever you mail, and the scenes fill an album.
   the piece or leaves it out, and so do the arrow keys and Enter.
 - **Mail.** Each of the 18 letters gives a star for its scene, one for its P.S. and one for exact
   postage. Any piece can also be sent home, which is how to trim a coast.
+- **Bring back.** Each piece under "Sent home" in the album has a button that returns it to the
+  country, for what it paid.
 - **Order.** Stars and pieces sent home earn money. Press "Order a stamp" or O, pick a dotted square
   and design the very stamp that you need there.
 - **Zoom.** The buttons by the map zoom in and out, show the whole country and move the view. The
@@ -25,10 +27,26 @@ It's written in Stet, whose pages are experimental, and it has been tried only i
 
 ## The purse
 
-It starts empty, and only orders spend it. Each star pays 3¢, and a collector's later scene pays
-only for the stars that it adds. A piece sent home pays its face values less 1¢, which the scales
-show beforehand. The album has the account. A game from before there was a purse opens with all
-that its album has earned.
+It starts empty, and only orders and bringing a piece back take from it. Each star pays 3¢, and a
+collector's later scene pays only for the stars that it adds. A piece sent home pays its face values
+less 1¢, which the scales show beforehand. The album has the account. A game from before there was
+a purse opens with all that its album has earned.
+
+## Bringing a piece back
+
+A piece that was sent home returns whole to the squares that it was torn from, the same way up, even
+as an island. It costs just what it paid, which comes off what home has paid and isn't counted as
+spent. It's one move, which Undo takes back. The page then shows the country, with the tear mended,
+the hand empty, any order ended and a zoomed view where it was. A collector's scene never returns.
+
+The picture has to stay continuous and the purse can't go below zero, so a piece has to wait while:
+
+- a stamp is on one of its squares,
+- a stamp beside it doesn't match it, even one that touches only a corner, or
+- the purse has less than it costs.
+
+Its button is then disabled, and the album gives the first of those reasons, naming a stamp that's
+in the way. Nothing is moved to make room, and no part of a piece comes back alone.
 
 ## Ordering a stamp
 
