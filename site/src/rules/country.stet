@@ -79,3 +79,14 @@ pub fn Country.tear_off(edit self, tear: [Spot]) {
 
   @stamps = @outside(tear)
 }
+
+// Unlike a new stamp, a piece that comes back may be an island wherever it lies.
+pub fn Country.restore(edit self, piece: [Placed]) {
+  require is_one_picture(piece) and every placed in piece { @is_continued_by(placed) }
+
+  @stamps.extend(piece)
+}
+
+pub fn is_one_picture(stamps: [Placed]) -> Bool {
+  stamps.all(a => stamps.all(b => a == b or agree(a, b)))
+}

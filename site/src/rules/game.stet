@@ -1,10 +1,12 @@
 // A whole game. A stamp is issued to the tray and stuck into the country, or is ordered straight
-// into it, and may then be mailed into the album. Nothing else ever happens to one.
+// into it, and may then be mailed into the album. If it went home, it may be brought back. Nothing
+// else ever happens to one.
 import json { Json }
 import random
 import ./collectors { LetterNumber, letter_numbers, letters }
 import ./country { Country }
 import ./grid { Spot }
+import ./obstacle { obstacle_to }
 import ./opening
 import ./order { is_allowed, price }
 import ./post { Address, Parcel, Refusal, most_stars, wrap }
@@ -168,6 +170,21 @@ proof fn tearing_keeps(serial: Int, land: Country, tear: [Spot], torn: [Placed])
   require is_permutation(torn, land.inside(tear))
   claim copies_among(serial, land.stamps)
     == copies_among(serial, land.outside(tear)) + copies_among(serial, torn)
+}
+
+// Returns a piece that was sent home to the country, given its place in the album. The purse is
+// worked out from the album, so it loses just what the piece paid. Returns false if it can't come.
+pub fn Game.bring_back(edit self, index: Int) -> Bool {
+  require 0 <= index < @album.size
+
+  parcel = @album[index]
+  if parcel.to != :home or obstacle_to(parcel.block, @country, @purse()) is not none {
+    return false
+  }
+
+  @country.restore(parcel.block.stamps)
+  _ = @album.remove(index)
+  true
 }
 
 pub fn Game.is_untouched(self) -> Bool {
