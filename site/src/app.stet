@@ -9,6 +9,7 @@ import ./views/album { Album }
 import ./views/counter { Counter }
 import ./views/designer { Designer }
 import ./views/helm { Helm }
+import ./views/keepsakes { Keepsakes }
 import ./views/letters { Letters }
 import ./views/map { CountryMap }
 import ./views/masthead { Masthead, Room }
@@ -17,11 +18,12 @@ import ./views/scales { Scales }
 import ./views/sprites { Sprites }
 import ./views/tray { Tray }
 
-// Only sticking, ordering, mailing, Undo and a fresh start ever change the saved game.
+// Only sticking, ordering, mailing, bringing back, Undo and a fresh start change the saved game.
 claim never uses Storage.set except [
   play.stick,
   play.order,
   play.mail,
+  play.bring_back,
   play.take_back,
   play.start_over,
 ]
@@ -34,6 +36,9 @@ claim never uses play.mail except [Letters, Scales]
 
 // Nothing is bought except from the order form.
 claim never uses play.order except [Designer]
+
+// A piece comes back only by its button in the album.
+claim never uses play.bring_back except [Keepsakes]
 
 // Nobody loses a country without saying yes to that very question.
 claim before play.start_over() {
@@ -50,7 +55,7 @@ view Page() {
       <tabs.Panel id="rooms" class="room">
         match @room {
           :country => <Desk/>
-          :album => <Album on.restart={@room = :country}/>
+          :album => <Album on.restart={@room = :country} on.brought_back={@room = :country}/>
         }
       </tabs.Panel>
     </main>

@@ -98,6 +98,18 @@ pub fn mail(piece: [Spot], to: Address) -> Parcel? {
   next.album.last()
 }
 
+// Returns false if it wasn't brought back. The piece is looked up afresh, since its place in the
+// album may have changed since its button was drawn.
+pub fn bring_back(parcel: Parcel) -> Bool {
+  before = copy @current
+  var next = copy before
+  index = before.album.find(parcel) else return false
+  if not (next.bring_back(index) and save(next)) { return false }
+  @history.record(before)
+  let_go()
+  true
+}
+
 pub fn take_back() {
   var earlier = copy @current
   if @history.undo(edit earlier) { _ = save(earlier) }

@@ -33,8 +33,3 @@ figcaption { min-height: 7.5rem; color: inherit; }
 q { display: block; font-size: 1.05rem; font-style: italic; line-height: 1.25; color: var(--blue); }
 
 .vacant { display: grid; place-content: center; place-self: center; width: 70%; height: 8rem; border: 1px dashed #a68d5f; font-size: 1.1rem; font-variant: small-caps; color: var(--faded); }
-
-.keepsakes { display: flex; flex-wrap: wrap; justify-content: center; align-items: center; gap: 2rem; margin: 1.5rem 0 3rem; zoom: 0.7; }
-
-/* A long game sends hundreds of stamps home, and laying them all out at once takes seconds. */
-.keepsakes > :global(.specimen) { content-visibility: auto; }

@@ -5,10 +5,11 @@ import ../rules/post { Parcel }
 import ../rules/purse
 import ../state/play
 import ./canceled { Canceled }
-import ./sheet { Specimen }
+import ./keepsakes { Keepsakes }
 import ./stars { Stars }
+import ./words
 
-pub view Album(on.restart) {
+pub view Album(on.restart, on.brought_back) {
   live unanswered = play.current.unanswered()
   live sent_home = play.current.album.filter(parcel => parcel.to == :home)
 
@@ -41,11 +42,7 @@ pub view Album(on.restart) {
       </div>
       if not @sent_home.is_empty() {
         <h3>"Sent home"</h3>
-        <div class="keepsakes">
-          for i, parcel in @sent_home key i {
-            <Specimen stamps={parcel.block.stamps} label={contents(parcel)}/>
-          }
-        </div>
+        <Keepsakes parcels={@sent_home} on.brought_back={on.brought_back()}/>
       }
       <button on.click={start_over()}>"Found a new country"</button>
     </div>
@@ -79,12 +76,8 @@ view Mount(parcel: Parcel) {
     <figcaption>
       <h3>{letter.title}</h3>
       <p class="rating"><Stars earned={parcel.stars()}/></p>
-      <p class="contents">"{contents(parcel)}, to {letter.from}"</p>
+      <p class="contents">"{words.contents(parcel.block)}, to {letter.from}"</p>
       <q>{letter.reply}</q>
     </figcaption>
   </figure>
-}
-
-fn contents(parcel: Parcel) -> Text {
-  "{parcel.block.stamps.size.with_noun("stamp", "stamps")}, {parcel.block.postage()}¢"
 }

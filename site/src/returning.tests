@@ -1,0 +1,162 @@
+// Bringing back a piece that was sent home.
+import test_tabs { BrowserTab, css, open_tab, wait }
+import ./rules/game { Game }
+import ./rules/helpers { spot }
+import ./steps {
+  choose_river, click_spots, mail_and_return, mail_to_pip, map, open_saved, pocket, purse,
+  saved_game, stamps_on_map,
+}
+
+with test_tabs
+
+const buttons = css(".keepsakes button")
+const top_row = [(3, 3), (4, 3), (5, 3), (6, 3)]
+
+fn button(number: Int) -> Text { css(".keepsakes li:nth-child({number}) button") }
+
+fn send_home(tab: BrowserTab, piece: [(Int, Int)]) {
+  click_spots(tab, piece)
+  tab.click("Send home")
+  wait(1s)
+}
+
+fn bring_back(tab: BrowserTab, number: Int, cents: Int) {
+  tab.click("Album")
+  expect tab.texts(button(number)) == ["Bring back for {cents}¢"]
+  tab.click(button(number))
+  wait(1s)
+  expect tab.is_visible(map)
+}
+
+fn shows_opening_island(tab: BrowserTab) -> Bool {
+  land = saved_game(tab).country.stamps.sorted_by(placed => placed.stamp.serial)
+  land == Game(1).country.stamps and stamps_on_map(tab) == 12
+}
+
+test "a piece comes back after a reload, for what it paid, and Undo sends it to the album again" {
+  set_time_limit(2m)
+  tab = open_tab("/")
+  send_home(tab, top_row)
+  expect purse(tab) == "6¢"
+  tab.reload()
+  sent = saved_game(tab)
+  bring_back(tab, 1, 6)
+  expect shows_opening_island(tab) and purse(tab) == "0¢"
+  tab.click("Album")
+  expect not tab.is_visible("Sent home") and tab.count(buttons) == 0
+  expect tab.texts(css(".account dd")) == ["0¢", "0¢", "0¢", "0¢"]
+  expect tab.texts(css(".ledger dd")) == ["17", "12", "0", "5"]
+
+  tab.click("Country")
+  tab.click("Undo")
+  expect saved_game(tab) == sent and stamps_on_map(tab) == 8 and purse(tab) == "6¢"
+  bring_back(tab, 1, 6)
+  tab.reload()
+  expect stamps_on_map(tab) == 12 and purse(tab) == "0¢"
+  send_home(tab, top_row)
+  expect purse(tab) == "6¢"
+}
+
+test "the other pieces keep their order, and a collector's scene has no button" {
+  set_time_limit(2m)
+  tab = open_tab("/")
+  choose_river(tab)
+  mail_and_return(tab, mail_to_pip)
+  send_home(tab, [(3, 3)])
+  send_home(tab, [(7, 4)])
+  send_home(tab, [(5, 5), (6, 5)])
+  expect purse(tab) == "18¢"
+  letters = tab.texts(css(".letters h2"))
+  bring_back(tab, 2, 2)
+  expect stamps_on_map(tab) == 6 and saved_game(tab).country.has(spot(7, 4))
+  expect tab.texts(css(".letters h2")) == letters
+  tab.click("Album")
+  expect [1, 2].map(number => tab.attribute(button(number), "aria-label") else "") == [
+    "Bring back for 2¢: piece 1, 1 stamp with stag, from column 4, row 4",
+    "Bring back for 5¢: piece 2, 2 stamps with station, from column 6, row 6",
+  ]
+  expect tab.texts(css(".account dd")) == ["9¢", "7¢", "0¢", "16¢"]
+  expect tab.texts(css("figure .stars")) == ["★★★"]
+  expect tab.count(css(".mounts button")) == 0 and tab.count(buttons) == 2
+}
+
+test "a piece may come back as an island" {
+  set_time_limit(2m)
+  tab = open_tab("/")
+  send_home(tab, [(7, 4)])
+  send_home(tab, [(6, 3), (6, 4), (6, 5)])
+  expect purse(tab) == "5¢"
+  bring_back(tab, 1, 2)
+  expect stamps_on_map(tab) == 9 and purse(tab) == "3¢"
+  expect tab.count(css(`.land .stamp[transform="translate(700.0 400.0)"]`)) == 1
+  bring_back(tab, 1, 3)
+  expect shows_opening_island(tab) and purse(tab) == "0¢"
+}
+
+test "a piece that paid nothing comes back for nothing, and can go to a collector" {
+  set_time_limit(2m)
+  tab = open_tab("/")
+  send_home(tab, [(6, 5)])
+  bring_back(tab, 1, 0)
+  tab.click(pocket(1))
+  click_spots(tab, [(7, 5)])
+  wait(1s)
+  click_spots(tab, [(6, 4), (7, 4), (5, 5), (6, 5), (7, 5)])
+  mail_and_return(tab, "Mail to Odile Marchand")
+  expect tab.is_visible("★ 3 of 54") and purse(tab) == "9¢"
+}
+
+test "it mends the tear, empties the hand or ends an order, and leaves the tray and the view" {
+  set_time_limit(2m)
+  tab = open_tab("/")
+  send_home(tab, [(3, 3)])
+  tab.click("Zoom in")
+  click_spots(tab, [(5, 4)])
+  tab.click(each(pocket(2), "Order a stamp"))
+  expect tab.count(css(".loose")) == 1 and tab.count(css(".offer")) > 0
+  (tray, view) = (saved_game(tab).tray, tab.attribute(map, "viewBox"))
+  bring_back(tab, 1, 2)
+  expect tab.count(css(".loose, .offer, .pocket[aria-pressed=true]")) == 0
+  expect saved_game(tab).tray == tray and tab.attribute(map, "viewBox") == view
+}
+
+test "a piece that can't come back says why, until what's in its way has gone" {
+  set_time_limit(2m)
+  tab = open_saved(Game(1))
+  send_home(tab, [(7, 4)])
+  send_home(tab, top_row)
+  send_home(tab, [(4, 4), (4, 5), (5, 5)])
+  steps.design_for(tab, 7, 5)
+  tab.type("northeast corner", "town")
+  tab.click("Pay 11¢")
+  tab.click(pocket(2))
+  wait(1s)
+  click_spots(tab, [(3, 3)])
+  tab.click("Album")
+  expect tab.count(css(".keepsakes button:disabled")) == 3
+  expect [1, 2, 3].flat_map(number => {
+    tab.texts(css("#{tab.attribute(button(number), "aria-describedby") else "none"}"))
+  })
+    == [
+      "The 1¢ stamp at column 8, row 6 doesn't match it.",
+      "The 3¢ stamp at column 4, row 4 is in its place.",
+      "The purse is 3¢ short.",
+    ]
+
+  tab.click("Country")
+  wait(1s)
+  send_home(tab, [(7, 5)])
+  bring_back(tab, 1, 2)
+  expect purse(tab) == "5¢"
+}
+
+// This is in the form that the page saved before it had a purse.
+const before_the_purse: [u8] = embed "before_the_purse.json"
+
+test "the pieces in an older save have their buttons" {
+  tab = open_tab("/")
+  tab.store(:local, "game", before_the_purse.utf8())
+  tab.reload()
+  tab.click("Album")
+  expect tab.texts(buttons) == ["Bring back for 0¢", "Bring back for 6¢", "Bring back for 11¢"]
+}
