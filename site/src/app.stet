@@ -1,6 +1,7 @@
 import widgets/dialog
 import widgets/tabs
 import widgets/toasts
+import ./state/gestures
 import ./state/keys
 import ./state/mailing
 import ./state/ordering
@@ -47,6 +48,14 @@ claim before play.start_over() {
 
 var room = Room.country
 
+// The focus was on a button that has gone, and a phone has been scrolled to the back of the album.
+fn show_map() {
+  @room = :country
+  gestures.leave()  // An Enter that's still down mustn't choose the stamp under the cursor.
+  Window.focus("map")
+  Window.scroll("html", 0, 0)
+}
+
 view Page() {
   <div class="app light" on.keydown={if @room == :country { keys.press(event) }}>
     <Sprites/>
@@ -55,7 +64,7 @@ view Page() {
       <tabs.Panel id="rooms" class="room">
         match @room {
           :country => <Desk/>
-          :album => <Album on.restart={@room = :country} on.brought_back={@room = :country}/>
+          :album => <Album on.restart={@room = :country} on.brought_back={show_map()}/>
         }
       </tabs.Panel>
     </main>

@@ -1,7 +1,10 @@
 // Bringing back a piece that was sent home.
-import test_tabs { BrowserTab, css, open_tab, wait }
+import json
+import test_tabs { BrowserTab, css, open_blank_tab, open_tab, wait }
 import ./rules/game { Game }
-import ./rules/helpers { spot }
+import ./rules/grid { all_spots }
+import ./rules/helpers { game_with, meadow, spot }
+import ./rules/stamp { Placed }
 import ./steps {
   choose_river, click_spots, mail_and_return, mail_to_pip, map, open_saved, pocket, purse,
   saved_game, stamps_on_map,
@@ -159,4 +162,89 @@ test "the pieces in an older save have their buttons" {
   tab.reload()
   tab.click("Album")
   expect tab.texts(buttons) == ["Bring back for 0¢", "Bring back for 6¢", "Bring back for 11¢"]
+}
+
+// Opens the game on a phone, once its whole country has gone home.
+fn phone_with_all_sent_home(take playing: Game, has_touch_screen: Bool) -> BrowserTab {
+  playing.mail(all_spots, :home)
+  tab = open_blank_tab()
+  if has_touch_screen { tab.add_touch_screen() }
+  tab.store(:local, "game", json.encode(playing))
+  tab.visit("/")
+  tab.resize(360, 700)
+  tab
+}
+
+fn is_in_sight(tab: BrowserTab, target: Str) -> Bool {
+  box = tab.bounding_box(target)
+  0.0 <= box.x <= 360.0 - box.width and 0.0 <= box.y <= 700.0 - box.height
+}
+
+fn tab_to(tab: BrowserTab, target: Str) {
+  for _ in 0..20 {
+    if not tab.is_focused(target) { tab.press("tab") }
+  }
+
+  expect tab.is_focused(target)
+}
+
+type Device = finger | mouse | keyboard
+
+test "a finger, a mouse or the keyboard can bring the whole island back on a phone, into sight" {
+  set_time_limit(2m)
+  device = Device.all[each(0..3)]
+  tab = phone_with_all_sent_home(Game(1), device == :finger)
+  expect purse(tab) == "25¢" and stamps_on_map(tab) == 0
+  match device {
+    :finger => for target in ["Album", buttons] { tab.tap(target) }
+    :mouse => for target in ["Album", buttons] { tab.click(target) }
+    :keyboard => {
+      tab_to(tab, "Country")
+      tab.press("right")
+      tab_to(tab, buttons)
+      expect is_in_sight(tab, buttons)
+      tab.press("enter")
+    }
+  }
+
+  expect shows_opening_island(tab) and purse(tab) == "0¢"
+  expect tab.is_focused(map) and is_in_sight(tab, map) and is_in_sight(tab, "Album")
+  tab.press("ctrl+z")
+  expect purse(tab) == "25¢"
+}
+
+fn full_sea() -> Game {
+  game_with(List.filled_by(108, i => Placed { spot: all_spots[i], stamp: meadow(i) }))
+}
+
+test "a piece as large as the sea fits a phone's album, and comes back" {
+  set_time_limit(2m)
+  tab = phone_with_all_sent_home(full_sea(), true)
+  tab.tap("Album")
+  tab.focus(buttons)
+  expect not tab.overflows_horizontally(css("html, .album, .keepsakes"))
+  expect is_in_sight(tab, buttons) and is_in_sight(tab, css(".keepsakes .specimen"))
+  tab.tap(buttons)
+  expect stamps_on_map(tab) == 108 and purse(tab) == "0¢"
+}
+
+test "the rest of a double click, or an Enter that's held down, chooses no stamp on the map" {
+  set_time_limit(2m)
+  var playing = full_sea()
+  for square in all_spots[..24] { playing.mail([square], :home) }
+  tab = open_saved(playing)
+  tab.press_in(map, "right")
+  tab.click("Album")
+  tab.focus(button(3))
+  pressed = tab.bounding_box(button(3))
+  if each(true, false) {
+    tab.double_click(button(3))
+  } else {
+    tab.key_down("enter")
+    tab.key_repeat("enter")
+    tab.key_up("enter")
+  }
+
+  expect tab.bounding_boxes(css(".land .meadow")).any(stamp => stamp.overlaps(pressed))
+  expect stamps_on_map(tab) == 85 and tab.count(css(".loose")) == 0
 }

@@ -14,6 +14,14 @@ import ./sheet { Sheet }
 import ./words
 
 pub view CountryMap() {
+  var was_clicked = false
+
+  // The map can appear under a double click that began on a button in the album.
+  fn drop_stray_click(event: PointerEvent) {
+    if event.click_count > 1 and not @was_clicked { gestures.interrupt() }
+    @was_clicked = true
+  }
+
   <div class="sea">
     // The land has a layer of its own, so that it isn't painted again whenever the pointer moves.
     <svg class="land" viewBox={camera.shown.view_box()} aria-hidden="true">
@@ -30,6 +38,7 @@ pub view CountryMap() {
       tabindex="0"
       on.mount={gestures.interrupt()}
       on.pointerdown={gestures.pointer_down(event)}
+      on.mousedown={drop_stray_click(event)}
       on.pointermove={gestures.pointer_move(event)}
       on.pointerup={gestures.pointer_up(event)}
       on.click={gestures.click(event)}
