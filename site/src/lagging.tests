@@ -98,3 +98,44 @@ test "two tabs can't both spend the same cents, even if the second has missed th
   expect second.count(css(".toast"), showing: "changed in another tab") == 1
     and second.is_disabled("Undo")
 }
+
+fn game_with_two_at_home() -> Game {
+  var playing = Game(1)
+  for (x, y) in [(3, 3), (7, 4)] { playing.mail([spot(x, y)], :home) }
+  playing
+}
+
+const first_button = css(".keepsakes li:first-child button")
+const last_button = css(".keepsakes li:last-child button")
+
+test "a tab that has missed a piece's return brings nothing back, and catches up in the album" {
+  set_time_limit(2m)
+  first = open_saved(game_with_two_at_home())
+  second = open_tab("/", browser: "frozen")
+  save_unheard(second, game_with_two_at_home())
+  second.reload()
+  expect purse(second) == "4¢"
+  for tab in [first, second] { tab.click("Album") }
+  first.click(first_button)
+  returned = saved_game(first)
+  save_unheard(second, returned)
+  second.click(each(last_button, first_button))
+  expect second.has_text(css(".toast[data-kind=warning]"), "changed in another tab")
+  expect second.texts(css(".keepsakes text")) == ["3¢"]
+  second.click("Country")
+  for tab in [first, second] {
+    expect saved_game(tab) == returned and purse(tab) == "2¢" and stamps_on_map(tab) == 11
+  }
+
+  expect returned.country.has(spot(3, 3)) and second.is_disabled("Undo")
+}
+
+test "the focus stays with its piece when another tab brings back an earlier one" {
+  set_time_limit(2m)
+  (first, second) = (open_saved(game_with_two_at_home()), open_tab("/"))
+  for tab in [first, second] { tab.click("Album") }
+  second.focus(last_button)
+  first.click(first_button)
+  second.press("enter")
+  for tab in [first, second] { expect purse(tab) == "0¢" and stamps_on_map(tab) == 12 }
+}

@@ -1,7 +1,7 @@
 // The claims in app.stet say who may save. This checks what they save, in two tabs that share a
 // game.
 import random { Rng }
-import test_tabs { BrowserTab, open_tab, wait }
+import test_tabs { BrowserTab, css, open_tab, wait }
 import ./rules/game { Game, Slot, tray_size }
 import ./rules/helpers { game_with_15_cents }
 import ./rules/order { fitted, price }
@@ -14,10 +14,11 @@ import ./steps {
 
 with test_tabs
 
-// A `choice` picks among the spots that the step could use.
+// A `choice` picks among the spots or pieces that the step could use.
 type Step =
   | stick(Slot, choice: u8)
   | send_home(choice: u8)
+  | bring_back(choice: u8)
   | order(choice: u8)
   | take_back
   | start_over
@@ -73,6 +74,20 @@ fn play(session: [Turn], take expected: Game = Game(1)) {
         tab.click("Send home")
         expected.mail([spot], :home)
         histories[mine].push(before)
+      }
+      :bring_back(choice) => {
+        at_home = before.album.filter(parcel => parcel.to == :home)
+        if at_home.is_empty() { continue }
+        number = choice % at_home.size
+        button = css(".keepsakes li:nth-child({number + 1}) button")
+        tab.click("Album")
+        if expected.bring_back(before.album.find(at_home[number]) else panic("it's there")) {
+          tab.click(button)
+          histories[mine].push(before)
+        } else {
+          expect tab.is_disabled(button)
+          tab.click("Country")
+        }
       }
       :order(choice) => {
         shore = before.country.shore()
@@ -137,14 +152,28 @@ test "two tabs that take turns to order, earn and undo keep one purse" {
   )
 }
 
+test "two tabs that take turns to send home, bring back, order and undo keep one game" {
+  set_time_limit(2m)
+  turns: List<(Step, Bool)> = [
+    (:send_home(2), false), (:bring_back(0), true), (:bring_back(0), false), (:take_back, true),
+    (:take_back, false), (:send_home(4), true), (:order(0), false), (:bring_back(0), true),
+    (:bring_back(1), true), (:reload, true), (:bring_back(1), false), (:take_back, false),
+  ]
+  play(
+    turns.map(((step, in_second_tab)) => Turn { step, in_second_tab }),
+    expected: game_with_15_cents(),
+  )
+}
+
 // Moves are the likeliest, so that there's usually something to undo.
 fn any_step(edit rng: Rng) -> Step {
-  match rng.below(14) {
+  match rng.below(16) {
     0..=4 => :stick(Slot(rng.below(tray_size)), u8(rng.below(256)))
     5..=6 => :send_home(u8(rng.below(256)))
     7..=10 => :take_back
     11 => :start_over
     12 => :reload
+    13..=14 => :bring_back(u8(rng.below(256)))
     else => :idle(Pastime.all[rng.below(Pastime.all.size)])
   }
 }
