@@ -248,3 +248,11 @@ test "the rest of a double click, or an Enter that's held down, chooses no stamp
   expect tab.bounding_boxes(css(".land .meadow")).any(stamp => stamp.overlaps(pressed))
   expect stamps_on_map(tab) == 85 and tab.count(css(".loose")) == 0
 }
+
+test "the help explains what bringing a piece back costs and needs" {
+  tab = open_tab("/")
+  tab.click("How to play")
+  for phrase in ["That costs just what it paid", "Its squares have to be empty"] {
+    expect tab.has_text(css("dialog"), phrase)
+  }
+}

@@ -37,6 +37,10 @@ pub view Help(on.close) {
       "Each star puts 3¢ in your purse, but only a collector's best scene counts. A piece sent home pays its face values, less 1¢ for postage."
     </p>
     <p>
+      <b>"Bring back. "</b>
+      "Press “Bring back” under a piece at the back of the album, and it returns to the squares that it was torn from. That costs just what it paid. Its squares have to be empty, and the stamps around them have to match it, or else the album says what's in the way, counting from the sea's top left corner. A collector's scene can't come back."
+    </p>
+    <p>
       <b>"Order. "</b>
       "Press “Order a stamp”, pick a dotted square and design a stamp for it. Its neighbors fix some corners and sides, and the form says why a choice is ruled out. It costs 10¢, plus its face value, plus 3¢ for a landmark or a bridge. Paying sticks it down at once, and Undo gives the money back."
     </p>
