@@ -176,6 +176,29 @@ proof fn tearing_keeps(serial: Int, land: Country, tear: [Spot], torn: [Placed])
 // worked out from the album, so it loses just what the piece paid. Returns false if it can't come.
 pub fn Game.bring_back(edit self, index: Int) -> Bool {
   require 0 <= index < @album.size
+  spec sent = (old @album)[index]
+  spec land = old @country.stamps
+  spec paid = sent.block.stamps.sum(placed => Int(placed.stamp.value)) - 1
+  claim result
+    == (sent.to == :home
+      and paid <= earnings(old @album) - old @spent
+      and every placed in sent.block.stamps {
+        (every other in land { agree(placed, other) })
+          and every other in sent.block.stamps { placed == other or agree(placed, other) }
+      })
+
+  claim if result { @country.stamps == land + sent.block.stamps } else { identical(self, old self) }
+  claim if result {
+    @album == (old @album).without(index) and @purse() == old @purse() - paid
+  }
+
+  claim @tray == old @tray and @issued == old @issued and @spent == old @spent
+
+  // The collectors never notice.
+  claim @scenes() == old @scenes()
+  claim every number: LetterNumber { @stars_from(number) == old @stars_from(number) }
+  claim @stars() == old @stars()
+  claim @desk() == old @desk()
 
   parcel = @album[index]
   if parcel.to != :home or obstacle_to(parcel.block, @country, @purse()) is not none {
@@ -184,7 +207,47 @@ pub fn Game.bring_back(edit self, index: Int) -> Bool {
 
   @country.restore(parcel.block.stamps)
   _ = @album.remove(index)
+  proof purse.keepsake_refunds(old @album, index, @album)
+  proof same_desk(old self, self)
   true
+}
+
+proof fn same_desk(a: Game, b: Game) {
+  require identical(a.scenes(), b.scenes())
+  require every number: LetterNumber { a.stars_from(number) == b.stars_from(number) }
+  claim a.desk() == b.desk()
+
+  filter_same(letter_numbers, it => a.stars_from(it) == 0, it => b.stars_from(it) == 0)
+  filter_same(
+    letter_numbers,
+    it => a.stars_from(it) < most_stars,
+    it => b.stars_from(it) < most_stars,
+  )
+}
+
+// The page never calls this. It's here for its claims: a piece that has just gone home can always
+// come back, and then no cent or stamp has been gained, lost or moved.
+pub fn there_and_back(before: Game, tear: [Spot]) -> Game? fails Refusal {
+  claim if succeeds { result is not none }
+  claim if succeeds and result is some(after) {
+    after.purse() == before.purse()
+      and after.album == before.album
+      and is_permutation(after.country.stamps, before.country.stamps)
+  }
+
+  var game = copy before
+  game.mail(tear, :home)
+  spec sent = game.album[game.album.size - 1]
+  proof purse.parcel_pays(before.album, sent, game.album)
+  prove every placed in sent.block.stamps {
+    before.country.stamps.has(placed) and tear.has(placed.spot)
+  }
+
+  prove every placed in sent.block.stamps {
+    every other in game.country.stamps { agree(placed, other) }
+  }
+
+  if game.bring_back(game.album.size - 1) { game } else { none }
 }
 
 pub fn Game.is_untouched(self) -> Bool {
@@ -213,13 +276,14 @@ pub fn Game.desk(self) -> List<LetterNumber> {
   var waiting = @unanswered()
   if waiting.is_empty() {
     waiting = letter_numbers.filter(number => @stars_from(number) < most_stars)
-    waiting.sort_by(
-      number => @album.find_last_where(parcel => parcel.to == :collector(number)) else 0
-    )
+    scenes = @scenes()
+    waiting.sort_by(number => scenes.find_last_where(it => it.to == :collector(number)) else 0)
   }
 
   waiting.first_items(desk_size).list()
 }
+
+fn Game.scenes(self) -> List<Parcel> { @album.filter(parcel => parcel.to != :home) }
 
 pub fn Game.unanswered(self) -> List<LetterNumber> {
   letter_numbers.filter(number => @stars_from(number) == 0)

@@ -83,3 +83,14 @@ pub proof fn parcel_pays(album: [Parcel], parcel: Parcel, longer: [Parcel]) {
     sum_same(letter_numbers, it => best_stars(longer, it), it => best_stars(album, it))
   }
 }
+
+pub proof fn keepsake_refunds(album: [Parcel], index: Int, shorter: [Parcel]) {
+  require 0 <= index < album.size and album[index].to == :home and shorter == album.without(index)
+  claim every number: LetterNumber { best_stars(shorter, number) == best_stars(album, number) }
+  claim total_stars(shorter) == total_stars(album)
+  claim earnings(shorter) == earnings(album) - (face_values(album[index].block) - 1)
+
+  prove every number: LetterNumber { best_stars(shorter, number) == best_stars(album, number) }
+
+  sum_same(letter_numbers, it => best_stars(shorter, it), it => best_stars(album, it))
+}
