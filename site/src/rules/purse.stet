@@ -90,7 +90,5 @@ pub proof fn keepsake_refunds(album: [Parcel], index: Int, shorter: [Parcel]) {
   claim total_stars(shorter) == total_stars(album)
   claim earnings(shorter) == earnings(album) - (face_values(album[index].block) - 1)
 
-  prove every number: LetterNumber { best_stars(shorter, number) == best_stars(album, number) }
-
   sum_same(letter_numbers, it => best_stars(shorter, it), it => best_stars(album, it))
 }
