@@ -46,7 +46,8 @@ The picture has to stay continuous and the purse can't go below zero, so a piece
 - the purse has less than it costs.
 
 Its button is then disabled, and the album gives the first of those reasons, naming a stamp that's
-in the way. Nothing is moved to make room, and no part of a piece comes back alone.
+in the way. Nothing is moved to make room, and no part of a piece comes back alone. A piece whose
+own stamps don't match, which only an edited save can have, never comes back.
 
 ## Ordering a stamp
 
@@ -72,8 +73,9 @@ piece and the view. If the game changes meanwhile, as from another tab, nothing 
 ## The view
 
 The map frames the country by itself until the player zooms. Then the view stays where it's put,
-through sticking, ordering, tearing, mailing, Undo and whatever another tab does. "Show all",
-zooming back out to the country's scale, a reload or a fresh start has it follow the country again.
+through sticking, ordering, tearing, mailing, bringing back, Undo and whatever another tab does.
+"Show all", zooming back out to the country's scale, a reload or a fresh start has it follow the
+country again.
 
 A press zooms by half as much again, up to five times the scale of the whole sea. At 360 by 700, two
 presses make the widest country's stamps 64 pixels across. A drag on the map never pans and a
@@ -128,6 +130,16 @@ call won't panic or hang.
   continues the picture, keeps the rules for lakes and landmarks, has the next serial number and can
   be afforded. The tray and the album stay as they were (order.stet, game.stet). That the form asks
   for the stamp and the price that it shows is only tested.
+- **A piece comes back exactly as it went, for just what it paid, or nothing changes.** It does so
+  exactly when it was sent home, it continues the picture on empty squares and the purse can pay.
+  The other pieces keep their order, and the tray, the stamps issued and what's been spent on orders
+  stay as they were (game.stet). That a button asks for its own piece, and the cost or the reason
+  that it shows, are only tested.
+- **Sending a piece home and bringing it back gains and loses nothing.** One that has just gone can
+  always come back, which leaves the same purse, the same album and the same stamps on the same
+  squares (game.stet).
+- **Bringing a piece back never changes a collector's scene, the stars or the waiting letters,** or
+  their order (game.stet).
 - **The player's choices can make every allowed stamp** that keeps to what's fixed. They make no
   other, unless an edited save has a neighbor's river or railway beside a lake (order.stet). Finding
   what the neighbors have fixed, and the reasons that the form gives, are only tested.
@@ -141,9 +153,10 @@ call won't panic or hang.
 
 These hold of every handler on the page, if it behaves as Stet's model of pages says (app.stet).
 
-- **Only sticking, ordering, mailing, Undo and a fresh start change the saved game.** Only a letter
-  or the scales can mail a piece, and only the order form can buy a stamp. The compiler checks all
-  that, and that all five save through one function. What that saves is only tested.
+- **Only sticking, ordering, mailing, bringing back, Undo and a fresh start change the saved game.**
+  Only a letter or the scales can mail a piece, only the album's "Sent home" can bring one back, and
+  only the order form can buy a stamp. The compiler checks all that, and that all six save through
+  one function. What that saves is only tested.
 - **Changing the view doesn't itself stick, order, choose, tear or mail anything.** The compiler
   checks that of camera.look, through which every zoom and move goes. That the buttons and keys do
   no more, and that a finger resting on the map does nothing as it moves, are only tested.
@@ -177,6 +190,10 @@ to the postage that's saved with it, and its wishes aren't judged again.
   is as large as it was. Backing out changes nothing, and two tabs can't spend the same cents
   (ordering.tests, designing.tests, earning.tests, lagging.tests). The form's lists are the
   browser's own, and no test opens one by touch or mouse.
+- **Bringing back** works by touch, mouse or keyboard alone at 360 by 700, and leaves the map in
+  sight with the focus. Each button's label gives its piece's number, size, landmarks and place.
+  Undo, a reload, older saves and two tabs are tried too (returning.tests, saving.tests,
+  lagging.tests).
 - **Every allowed design is drawn soundly.** On each of the 31,973, with one scattering of its
   scenery, only a boat stands in the lake, and the face value and the landmark keep clear of each
   other and of the railway. A river meets a railway only at a bridge (scene.tests).
