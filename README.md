@@ -94,77 +94,87 @@ second finger is ignored. The zoom needs no pinch or wheel, and has neither.
 
 ## The rules, and what's proved
 
-These are proved of the code in site/src/rules, for every call that returns. Nothing proves that a
-call won't panic or hang.
+The rules below are proved of the code in site/src/rules. They share two gaps:
 
-- **A mailed block is connected along edges,** and stamps fail to make a block only if there are
-  none, or they really do fall apart (block.stet).
+- **The page around them is only tested.** That covers whether a click or a button asks for the
+  piece, stamp or square that you meant, and all that's shown: the picture, the dotted squares, the
+  letters' words and ticks, the amounts and the reasons. It also covers Undo and what's saved.
+- Nothing proves that the code won't panic or hang.
+
+### Tearing and mailing
+
+- **A mailed block is connected along edges.** Stamps count as unconnected only if they really do
+  fall apart (block.stet).
 - **Its postage is the exact sum of its stamps,** and covers what's due (block.stet, post.stet).
 - **A request is judged only on what lies inside the tear.** A waiting collector takes a piece
-  exactly when it's connected, covers the postage and meets each wish, and home takes any block
-  (post.stet, game.stet).
-- **Each wish but the ring is met exactly when the piece has what it asks for** (wish.stet,
-  survey.stet). Its wording in the letter, and counts such as "1 of 3", are only tested.
+  exactly when it's connected, covers the postage and meets each wish. Home takes any connected
+  piece (post.stet, game.stet).
+- **A wish is met exactly when the piece has what it asks for** (wish.stet, survey.stet). The wish
+  for a ring is only tested.
   - A lake, forest or town spreads along a stamp's side, but not across its diagonal. It's *whole*
-    if it fills all four stamps around each of its corners. Only whole ones count toward "2 whole
-    lakes", "across 8 stamps" or "beside".
+    if none of it reaches an edge of the piece. Only whole ones count toward "2 whole lakes",
+    "across 8 stamps" or "beside".
   - A landmark is *beside* one if it's on one of the same stamps, or shares an edge with one.
   - *One river* or railway is all the stamps that it runs through, from edge to edge with no gap.
-- **A letter's wishes are about the same thing.** Isambard's are all met exactly when some river
-  through at least 3 stamps has a bridge, Amara and Luis's when some railway through at least 5 has
-  two stations, and the Mayor's when some whole town across at least 8 has a station beside it. It
-  needn't be the largest, and each P.S. is judged by itself (collectors.stet, post.stet).
-- **A traced piece really is loose.** It's all land, and the tear runs along every edge between it
-  and the land that stays, however it winds or crosses itself. That's still so once another stamp
-  has been allowed for (tear.stet). That a tear frees anything, which side it frees, and "Other
-  side" are only tested.
-- **Every stamp ends up in the country or the album.** Apart from the five that are waiting in the
-  tray, each stamp that has been issued is in just one of the two. Sticking moves only the chosen
-  stamp, an order issues only its own, and mailing moves only those inside the tear (game.stet).
-- **The purse is exactly what stars and home have paid, less what orders have cost,** and is never
-  below zero. It starts empty. A piece sent home adds its face values less 1¢, a scene adds 3¢ for
-  each star beyond that collector's best, and sticking spends nothing (purse.stet, game.stet).
-  The amounts that the page shows are only tested.
+- **A letter's wishes are about the same thing.** Isambard needs a bridge on a river through at
+  least 3 stamps, Amara and Luis two stations on a railway through at least 5, and the Mayor a
+  station beside a whole town across at least 8. Any such river, railway or town in the piece will
+  do. A P.S. is judged by itself, and may be met anywhere in it (collectors.stet, post.stet).
+- **The scene, the P.S. and exact postage earn a star each,** and only a collector's best scene
+  counts. Nobody writes a second time while a letter is unanswered, or after giving three stars.
+  Until everyone has given three, some letter is waiting (post.stet, game.stet). The total of the
+  stars, and the letters' order, are only tested.
+- **A traced piece really is loose.** The tear runs along every edge between it and the land that
+  stays, however the tear winds, and even after more stamps are stuck down (tear.stet). The proof
+  doesn't say *which* piece is loose, or that any is. That's only tested, as is "Other side".
+
+### Stamps and money
+
+- **Every stamp ends up in the country or the album,** and never in both, apart from the five that
+  wait in the tray. Sticking moves only the chosen stamp, and mailing only those inside the tear
+  (game.stet).
+- **The country's picture is continuous.** No stamp lies on another, and neighbors have the same
+  ground, river or railway wherever they meet. A stamp that matches may always go beside another,
+  and turning it turns all of its ground, river and railway together (stamp.stet, country.stet).
+  When a stamp may start an island is only tested.
+- **The purse is exactly what stars and home have paid, less what orders have cost.** It starts
+  empty and is never below zero. A piece sent home adds its face values less 1¢, a scene adds 3¢ for
+  each star beyond that collector's best, and sticking is free (purse.stet, game.stet).
 - **An order sticks just the stamp that was asked for and takes just its price, or changes
-  nothing.** It goes through exactly when the square shares an edge with the country, and the stamp
-  continues the picture, keeps the rules for lakes and landmarks, has the next serial number and can
-  be afforded. The tray and the album stay as they were (order.stet, game.stet). That the form asks
-  for the stamp and the price that it shows is only tested.
-- **A piece comes back exactly as it went, for just what it paid, or nothing changes.** It does so
-  exactly when it was sent home, it continues the picture on empty squares and the purse can pay.
-  The other pieces keep their order, and the tray, the stamps issued and what's been spent on orders
-  stay as they were (game.stet). That a button asks for its own piece, and the cost or the reason
-  that it shows, are only tested.
+  nothing.** A new stamp can be ordered exactly when its square shares an edge with the country, it
+  continues the picture, it keeps the rules for lakes and landmarks, and the purse can pay. The tray
+  and the album stay as they were (order.stet, game.stet).
+- **Every allowed stamp that fits can be designed.** What's proved is that such a design is left as
+  it was chosen, and that no design overrides what the neighbors have fixed (order.stet). Finding
+  what they've fixed is only tested. So is that the form offers every choice, and that its choices
+  always come to an allowed stamp.
+- **A piece comes back exactly as it went, for just what it paid, or nothing changes.** It can come
+  back exactly when it was sent home, its squares are empty, it continues the picture and the purse
+  can pay. The other pieces keep their order. The tray, the number of stamps issued and what's been
+  spent on orders stay as they were (game.stet).
 - **Sending a piece home and bringing it back gains and loses nothing.** One that has just gone can
   always come back, which leaves the same purse, the same album and the same stamps on the same
   squares (game.stet).
 - **Bringing a piece back never changes a collector's scene, the stars or the waiting letters,** or
   their order (game.stet).
-- **The player's choices can make every allowed stamp** that keeps to what's fixed. They make no
-  other, unless an edited save has a neighbor's river or railway beside a lake (order.stet). Finding
-  what the neighbors have fixed, and the reasons that the form gives, are only tested.
-- **The picture is continuous.** No stamp lies on another, and neighbors show the same ground, river
-  or railway wherever they meet. A stamp that matches may always go beside another, and turning one
-  turns its ground and its ways together (stamp.stet, country.stet). Drawing that picture is only
-  tested, and so are which squares are offered and when a stamp may start an island.
-- **The scene, the P.S. and exact postage earn a star each,** and only a collector's best counts.
-  Nobody writes again while a letter is unanswered, or after giving three stars, and some letter is
-  waiting until all have (post.stet, game.stet). The total, and the letters' order, are only tested.
 
-These hold of every handler on the page, if it behaves as Stet's model of pages says (app.stet).
+### What the page may do
+
+These are proved of the whole page, if it behaves as Stet's model of pages says (app.stet,
+camera.stet).
 
 - **Only sticking, ordering, mailing, bringing back, Undo and a fresh start change the saved game.**
-  Only a letter or the scales can mail a piece, only the album's "Sent home" can bring one back, and
-  only the order form can buy a stamp. The compiler checks all that, and that all six save through
-  one function. What that saves is only tested.
-- **Changing the view doesn't itself stick, order, choose, tear or mail anything.** The compiler
-  checks that of camera.look, through which every zoom and move goes. That the buttons and keys do
-  no more, and that a finger resting on the map does nothing as it moves, are only tested.
-- **A fresh start always follows a yes** to "Found a new country?", which is proved.
+  Mailing starts only from a letter or the scales, bringing back only from the album's "Sent home",
+  and paying only from the order form. That each saves its own move and no more is only tested.
+- **Zooming or moving the view doesn't itself stick, order, choose, tear or mail anything.** That
+  the zoom's buttons and keys do nothing else, and that a finger resting on the map does nothing as
+  the view moves, are only tested.
+- **A fresh start always follows a yes** to "Found a new country?". A save that can't be read is
+  another matter: it gives way to a new game without asking.
 
-A save is checked as it's read. One with a stamp lost or copied, a broken picture, a block in
-pieces, an underpaid parcel or more spent than earned is set aside for a new game. A parcel is held
-to the postage that's saved with it, and its wishes aren't judged again.
+A save is checked each time it's read. It counts as unreadable if it has a stamp lost or copied, a
+country whose picture is broken, a mailed block that's in pieces or short of the postage saved with
+it, or more spent than earned. The album's scenes aren't judged against their wishes again.
 
 ## What's only tested
 
