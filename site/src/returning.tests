@@ -7,7 +7,7 @@ import ./rules/helpers { game_with, meadow, spot }
 import ./rules/stamp { Placed }
 import ./steps {
   choose_river, click_spots, mail_and_return, mail_to_pip, map, open_saved, pocket, purse,
-  saved_game, stamps_on_map,
+  saved_game, send_home, stamps_on_map,
 }
 
 with test_tabs
@@ -16,12 +16,6 @@ const buttons = css(".keepsakes button")
 const top_row = [(3, 3), (4, 3), (5, 3), (6, 3)]
 
 fn button(number: Int) -> Text { css(".keepsakes li:nth-child({number}) button") }
-
-fn send_home(tab: BrowserTab, piece: [(Int, Int)]) {
-  click_spots(tab, piece)
-  tab.click("Send home")
-  wait(1s)
-}
 
 fn bring_back(tab: BrowserTab, number: Int, cents: Int) {
   tab.click("Album")

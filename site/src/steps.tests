@@ -74,6 +74,12 @@ pub fn mail_and_return(tab: BrowserTab, button: Str) {
   tab.click("Back to the country")
 }
 
+pub fn send_home(tab: BrowserTab, piece: [(Int, Int)]) {
+  click_spots(tab, piece)
+  tab.click("Send home")
+  wait(1s)
+}
+
 pub fn open_saved(saved: Game) -> BrowserTab {
   tab = open_tab("/")
   tab.store(:local, "game", json.encode(saved))
@@ -84,4 +90,10 @@ pub fn open_saved(saved: Game) -> BrowserTab {
 pub fn saved_game(tab: BrowserTab) -> Game {
   text = tab.stored(:local, "game") else panic("nothing has been saved")
   json.try_decode<Game>(text) else panic("the save can't be read")
+}
+
+// The squares that have stamps, in reading order.
+pub fn saved_land(tab: BrowserTab) -> List<(Int, Int)> {
+  squares = saved_game(tab).country.stamps.map(it => (Int(it.spot.x), Int(it.spot.y)))
+  squares.sorted_by(((x, y)) => (y, x))
 }
