@@ -246,3 +246,32 @@ test "a piece takes in a new stamp just if it's stuck to it, and is otherwise ke
     expect squares_of(tear.piece) == (piece + [stuck]).sorted()
   }
 }
+
+test "a stamp on any square by the piece lifts all that it links, unless it bridges the tear" (
+  seed: u32,
+  swaps: Bool,
+) {
+  var rng = random.new(seed)
+  older = ragged_land(edit rng).filter(_ => not rng.chance(0.25))  // This leaves more islets.
+  if older.is_empty() { return }
+  var before = traced(scribble(older, edit rng), older)
+  if swaps { before.swap_sides(spots_of(older)) }
+  piece = squares_of(before.piece)
+  around_piece = Set.of(piece.flat_map(across_edges)).keys().filter(it => not piece.has(it))
+  across_tear = around_piece.filter(it => older.has(it))
+  for stuck in around_piece.filter(it => not older.has(it) and Spot.at(it.0, it.1) is not none) {
+    land = older + [stuck]
+    var tear = copy before
+    tear.allow_for(spot(stuck.0, stuck.1), spots_of(land))
+    held = reach(stuck, tear, it => land.has(it))
+    expected = if not held.any(it => piece.has(it)) {
+      piece
+    } else if held.any(it => across_tear.has(it)) {
+      squares_of(traced(before.trail.map(it => (it.x, it.y)), land).piece)
+    } else {
+      land.filter(it => piece.has(it) or held.has(it)).sorted()
+    }
+
+    expect squares_of(tear.piece) == expected
+  }
+}

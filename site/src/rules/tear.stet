@@ -66,6 +66,13 @@ pub fn Tear.allow_for(edit self, stuck: Spot, land: [Spot]) {
   claim @trail == old @trail
   claim if was_loose and not @trail.is_empty() { is_torn_loose(@piece, @trail, land) }
 
+  // Unless the tear is bridged, none of the piece is put down, and no more is lifted than has to be.
+  claim every lifted: List<Spot> {
+    if not (old @piece).is_empty() and can_carry_on_as(old @piece, lifted, stuck, @trail, land) {
+      (every a in old @piece { @piece.has(a) }) and every a in @piece { lifted.has(a) }
+    }
+  }
+
   if @trail.is_empty() { return }
   joined = land.filter(spot => stuck.touches(spot) and not runs_between(@trail, stuck, spot))
   holds_piece = joined.any(spot => @piece.has(spot))
@@ -74,6 +81,20 @@ pub fn Tear.allow_for(edit self, stuck: Spot, land: [Spot]) {
     @piece = freed_by(@trail, land)
   } else if holds_piece {
     @piece.push(stuck)
+  }
+}
+
+// These stamps include the piece, and come loose without any of the older land across the tear from
+// it. If the new stamp has bridged the tear, there are none that do.
+spec fn can_carry_on_as(
+  piece: [Spot],
+  lifted: [Spot],
+  stuck: Spot,
+  trail: [Crossing],
+  land: [Spot],
+) -> Bool {
+  is_torn_loose(lifted, trail, land) and every a in piece {
+    lifted.has(a) and every b in lifted { b == stuck or piece.has(b) or not a.touches(b) }
   }
 }
 
