@@ -25,6 +25,16 @@ the browser, and Undo goes back up to 50 moves, until the page is reloaded.
 
 It's written in Stet, whose pages are experimental, and it has been tried only in Chromium.
 
+## Adding to a traced piece
+
+A stamp that's stuck or ordered onto a traced piece joins it, and brings along any islet that it
+links to it. The side that "Other side" chose is kept. Only a stamp that *bridges* the tear fastens
+the piece again, by linking it to the land that lies across the tear from it. The tear then frees
+whatever it would if it were traced afresh, which may be nothing.
+
+If one tear cuts off two headlands, a stamp that links them bridges nothing, so both are lifted. A
+piece that was chosen stamp by stamp stays as it is.
+
 ## The purse
 
 It starts empty, and only orders and bringing a piece back take from it. Each star pays 3¢, and a
@@ -127,6 +137,8 @@ The rules below are proved of the code in site/src/rules. They share two gaps:
 - **A traced piece really is loose.** The tear runs along every edge between it and the land that
   stays, however the tear winds, and even after more stamps are stuck down (tear.stet). The proof
   doesn't say *which* piece is loose, or that any is. That's only tested, as is "Other side".
+- **Adding a stamp puts down none of a traced piece, unless it bridges the tear.** The piece gains
+  just what it has to, to stay loose (tear.stet). What a bridge leaves lifted is only tested.
 
 ### Stamps and money
 
@@ -193,9 +205,9 @@ it, or more spent than earned. The album's scenes aren't judged against their wi
 - **What's saved** is what the rules give, move for move, in two tabs that take turns
   (saving.tests). A tab that has missed another's moves saves nothing over them. It drops its own
   move, catches up and says so (lagging.tests).
-- **A stamp that's stuck to a traced piece** joins it, unless it bridges the tear, which fastens the
-  piece again (freeing.tests). Every page test also checks, after each event, that a traced piece is
-  still loose (tearing.stet).
+- **A stamp that bridges the tear** fastens the piece again, and the page tells the tear of each
+  stamp that's stuck or ordered (freeing.tests, joining.tests). Every page test also checks, after
+  each event, that a traced piece is still loose (tearing.stet).
 - **Ordering** works by touch, mouse or keyboard alone, zoomed or not, at 360 by 700, where the map
   is as large as it was. Backing out changes nothing, and two tabs can't spend the same cents
   (ordering.tests, designing.tests, earning.tests, lagging.tests). The form's lists are the

@@ -58,15 +58,16 @@ pub fn Tear.toggle(edit self, spot: Spot) {
   if @piece.has(spot) { @piece.retain(other => other != spot) } else { @piece.push(spot) }
 }
 
-// A stamp that has just been stuck to a traced piece joins it, unless it fastens the piece to the
-// land again. One that was chosen stamp by stamp stays as it is.
+// A stamp that has just been stuck to a traced piece joins it, with any islet that it links to it,
+// unless it fastens the piece to the land across the tear. A piece that was chosen stamp by stamp
+// stays as it is.
 pub fn Tear.allow_for(edit self, stuck: Spot, land: [Spot]) {
   require land.has(stuck)
   spec was_loose = is_torn_loose(old @piece, old @trail, land.filter(spot => spot != stuck))
   claim @trail == old @trail
   claim if was_loose and not @trail.is_empty() { is_torn_loose(@piece, @trail, land) }
 
-  // Unless the tear is bridged, none of the piece is put down, and no more is lifted than has to be.
+  // Unless the tear is bridged, all of the piece stays lifted, with no more than it has to bring.
   claim every lifted: List<Spot> {
     if not (old @piece).is_empty() and can_carry_on_as(old @piece, lifted, stuck, @trail, land) {
       (every a in old @piece { @piece.has(a) }) and every a in @piece { lifted.has(a) }
@@ -74,13 +75,18 @@ pub fn Tear.allow_for(edit self, stuck: Spot, land: [Spot]) {
   }
 
   if @trail.is_empty() { return }
-  joined = land.filter(spot => stuck.touches(spot) and not runs_between(@trail, stuck, spot))
-  holds_piece = joined.any(spot => @piece.has(spot))
-  holds_land = joined.any(spot => not @piece.has(spot))
-  if @piece.is_empty() or (holds_piece and holds_land) {
+  linked = parts_of(@trail, land).first_where(part => part.has(stuck)) else panic("it isn't land")
+  prove every a in land {
+    if a.touches(stuck) and not linked.has(a) { is_torn_between(@trail, a, stuck) }
+  }
+
+  holds_piece = linked.any(spot => @piece.has(spot))
+  added = linked.filter(spot => not @piece.has(spot))
+  holds_far_side = added.any(spot => spot != stuck and @piece.any(it => it.touches(spot)))
+  if @piece.is_empty() or (holds_piece and holds_far_side) {
     @piece = freed_by(@trail, land)
   } else if holds_piece {
-    @piece.push(stuck)
+    @piece.extend(added)
   }
 }
 
@@ -113,11 +119,7 @@ fn freed_by(trail: [Crossing], land: [Spot]) -> List<Spot> {
   proved require follows_perforations(trail)
   claim is_torn_loose(result, trail, land)
 
-  parts = clusters(land, (a, b) => a.touches(b) and not runs_between(trail, a, b))
-  prove every part in parts { is_torn_loose(part, trail, land) } by {
-    parts_are_loose(parts, trail, land)
-  }
-
+  parts = parts_of(trail, land)
   depths = depths_within(trail)
   if land.map(spot => depths[spot]).filter(depth => depth > 0).min() is some(least) {
     outermost = parts.filter(part => depths[part[0]] == least)
@@ -127,6 +129,25 @@ fn freed_by(trail: [Crossing], land: [Spot]) -> List<Spot> {
   loose =
     parts.filter(part => land.any(spot => not part.has(spot) and part.any(it => it.touches(spot))))
   loose.max_by(part => (within(trail, part).size * 100 / part.size, -part.size)) else []
+}
+
+// The islands, once they've been cut wherever the trail runs.
+fn parts_of(trail: [Crossing], land: [Spot]) -> List<List<Spot>> {
+  proved require follows_perforations(trail)
+  claim every part in result {
+    is_torn_loose(part, trail, land) and comes_whole(part, trail, land)
+  }
+
+  parts = clusters(land, (a, b) => a.touches(b) and not runs_between(trail, a, b))
+  prove every part in parts { is_torn_loose(part, trail, land) } by {
+    parts_are_loose(parts, trail, land)
+  }
+
+  prove every part in parts { comes_whole(part, trail, land) } by {
+    chain_comes_whole(part, trail, land)
+  }
+
+  parts
 }
 
 // A spot's depth is the fewest times that a path to it from beyond the sea has to cross the trail.

@@ -90,6 +90,15 @@ test "land that grows round the end of a tear holds the piece, until that's torn
   expect piece_of(tear) == [(2, 0), (2, 1), (2, 2), (2, 3)]
 }
 
+test "a stamp that links two headlands on one side of the tear doesn't bridge it" {
+  bay = [spot(0, 0), spot(0, 1), spot(0, 2), spot(1, 0), spot(1, 2), spot(2, 2)]
+  var tear = Tear()
+  for y in [0, 3] { tear.trace(Crossing { x: 1, y }, bay) }
+  expect piece_of(tear) == [(1, 0)]
+  tear.allow_for(spot(1, 1), bay + [spot(1, 1)])
+  expect piece_of(tear) == [(1, 0), (1, 1), (1, 2), (2, 2)]
+}
+
 test "a stamp that's stuck in an empty loop is loose, and one beside a clicked piece stays out" {
   grown = land + [spot(3, 0)]
   var looped = traced([(3, 0), (4, 0), (4, 1), (3, 1), (3, 0)]), clicked = Tear()

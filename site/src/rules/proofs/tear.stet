@@ -1,4 +1,4 @@
-// Why the piece that a tear frees is never still attached.
+// Why the piece that a tear frees is never still attached, and what holds each part together.
 part of tear
 
 spec fn is_step(from: Crossing, to: Crossing) -> Bool {
@@ -30,4 +30,27 @@ proof fn parts_are_loose(parts: [List<Spot>], trail: [Crossing], land: [Spot]) {
   }
 
   claim every part in parts { is_torn_loose(part, trail, land) }
+}
+
+// Whatever comes loose has all of the part, or none of it.
+spec fn comes_whole(part: [Spot], trail: [Crossing], land: [Spot]) -> Bool {
+  every lifted: List<Spot> {
+    if is_torn_loose(lifted, trail, land) {
+      every a in part { lifted.has(a) == lifted.has(part[0]) }
+    }
+  }
+}
+
+proof fn chain_comes_whole(part: [Spot], trail: [Crossing], land: [Spot]) {
+  require every spot in part { land.has(spot) }
+  require every later in 1..part.size {
+    any earlier in 0..later {
+      part[earlier].touches(part[later]) and not is_torn_between(trail, part[earlier], part[later])
+    }
+  }
+
+  claim comes_whole(part, trail, land)
+  decreases part.size
+
+  if part.size > 1 { chain_comes_whole(part[..part.size - 1], trail, land) }
 }
