@@ -1,0 +1,94 @@
+// Getting about a page that's larger than its window.
+import test_tabs { BoundingBox, BrowserTab, css, open_blank_tab, wait }
+import ./steps { mail_to_pip, map, scales }
+
+with test_tabs
+
+// What a finger should have to scroll by, in pixels each way.
+const fingertip = 44.0
+
+type Phone { tab: BrowserTab, width: F64, height: F64 }
+
+fn Phone.new(width: Int, height: Int) -> Phone {
+  tab = open_blank_tab()
+  tab.add_touch_screen()
+  tab.visit("/")
+  tab.resize(width, height)
+  Phone { tab, width: F64(width), height: F64(height) }
+}
+
+// A finger on one of these drags, and doesn't scroll.
+fn Phone.drag_areas(self) -> List<BoundingBox> { @tab.bounding_boxes(css("#map, .pocket")) }
+
+// The squares along either side of the window, from the top down, that have room for a finger.
+fn Phone.fingerholds(self, drag_areas: [BoundingBox]) -> List<BoundingBox> {
+  var found = List<BoundingBox>()
+  for y in 0..=(@height - fingertip).to_int_clamped(0, 9999) {
+    for x in [0.0, @width - fingertip] {
+      square = BoundingBox { x, y: F64(y), width: fingertip, height: fingertip }
+      if not drag_areas.any(area => area.overlaps(square)) { found.push(square) }
+    }
+  }
+
+  found
+}
+
+// Slides a finger up or down by as much of `distance` as the window has room for.
+fn Phone.swipe(self, distance: F64) {
+  holds = @fingerholds(@drag_areas())
+  expect not holds.is_empty()
+  hold = holds[if distance < 0.0 { holds.size - 1 } else { 0 }]
+  (x, y) = (hold.x + fingertip / 2.0, hold.y + fingertip / 2.0)
+  @tab.finger_down(css("html"), x, y - @page().y)
+  @tab.finger_move(css("html"), x, (y + distance).clamp(0.0, @height) - @page().y)
+  @tab.finger_up()
+}
+
+fn Phone.page(self) -> BoundingBox { @tab.bounding_box(css("html")) }
+
+fn Phone.swipe_to(self, target: Str) {
+  for _ in 0..20 {
+    box = @tab.bounding_box(target)
+    if 0.0 <= box.y <= @height - box.height { return }
+    away = (@height - box.height) / 2.0 - box.y
+    @swipe(if away < 0.0 { away - 15.0 } else { away + 15.0 })  // The first 15 pixels are slack.
+  }
+
+  panic("swiping didn't bring {target} into sight")
+}
+
+fn Phone.swipe_and_tap(self, target: Str) {
+  @swipe_to(target)
+  @tab.tap(target)
+  wait(1s)
+}
+
+test "on a phone on its side, swipes lead from the map to all the rest, and Pip can be answered" {
+  set_time_limit(2m)
+  (width, height) = [(740, 280), (568, 260), (844, 340)][each(0..3)]
+  phone = Phone(width, height)
+  tab = phone.tab
+  for is_reloaded in [true, false] {
+    for target in ["Order a stamp", css(`.offer[transform="translate(700.0 500.0)"]`), "Back out"] {
+      tab.tap(target)
+      wait(1s)
+    }
+
+    if is_reloaded { tab.reload() }
+    for target in ["Album", css(".tray"), css("#letter-0 h2"), css("#letter-0 footer")] {
+      phone.swipe_to(target)
+    }
+  }
+
+  phone.swipe_and_tap("Back out")
+  phone.swipe_to(map)
+  before = phone.page()
+  tab.finger_down(map, 300.0, 400.0)
+  tab.finger_move(map, 500.0, 400.0)
+  tab.finger_move(map, 500.0, 600.0)
+  tab.finger_up()
+  expect scales(tab) == "3 stamps: 1 + 4 + 2 = 7¢" and phone.page() == before
+  phone.swipe_and_tap(mail_to_pip)
+  tab.tap("Back to the country")
+  expect tab.texts(css("#score")) == ["★ 3 of 54"]
+}
