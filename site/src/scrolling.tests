@@ -1,5 +1,5 @@
 // Getting about a page that's larger than its window.
-import test_tabs { BoundingBox, BrowserTab, css, open_blank_tab, wait }
+import test_tabs { BoundingBox, BrowserTab, css, open_blank_tab, open_tab, wait }
 import ./steps { mail_to_pip, map, scales }
 
 with test_tabs
@@ -91,4 +91,63 @@ test "on a phone on its side, swipes lead from the map to all the rest, and Pip 
   phone.swipe_and_tap(mail_to_pip)
   tab.tap("Back to the country")
   expect tab.texts(css("#score")) == ["★ 3 of 54"]
+}
+
+// These are on both sides of each width at which the layout changes.
+const widths = [320, 560, 561, 700, 701, 900, 901, 1280]
+const heights = [260, 300, 340, 380, 420, 560, 800]
+
+test "wherever the page is scrolled, in any window, a finger has room to scroll it" {
+  set_time_limit(2m)
+  tab = Phone(320, 260).tab
+  for width in widths {
+    for height in heights {
+      tab.resize(width, height)
+      phone = Phone { tab, width: F64(width), height: F64(height) }
+      (page, areas) = (phone.page(), phone.drag_areas())
+      for scrolled in 0..=(page.height - phone.height).to_int_clamped(0, 9999) by 2 {
+        moved = areas.map(area => BoundingBox { ..area, y: area.y - page.y - F64(scrolled) })
+        if phone.fingerholds(moved).is_empty() {
+          panic("there's no room at {width} by {height}, scrolled by {scrolled}")
+        }
+      }
+    }
+  }
+}
+
+test "swipes lead to the foot of the page and back, in the shortest window of each layout" {
+  set_time_limit(2m)
+  phone = Phone([320, 701, 901][each(0..3)], 260)
+  for target in [css(".tray"), css("#letter-0 footer"), "Album"] { phone.swipe_to(target) }
+}
+
+test "a finger has room to scroll to all of the order form, in any window" {
+  set_time_limit(2m)
+  tab = Phone(360, 700).tab
+  tab.tap("Order a stamp")
+  tab.tap(css(`.offer[transform="translate(700.0 500.0)"]`))
+  for width in widths {
+    for height in heights {
+      tab.resize(width, height)
+      (choices, back_out) = (tab.bounding_box(css(".choices")), tab.bounding_box("Back out"))
+      expect (width, height, choices.height >= fingertip) == (width, height, true)
+      expect back_out.y + back_out.height <= F64(height)
+    }
+  }
+
+  tab.resize(568, 260)
+  tab.finger_down(css(".bill"), 20.0, 40.0)
+  tab.finger_move(css(".bill"), 20.0, -100.0)
+  tab.finger_up()
+  bill = tab.bounding_box(css("#shortfall"))
+  expect bill.y + bill.height <= 260.0
+}
+
+test "the map is as large as ever on an upright phone and on a desktop" {
+  tab = open_tab("/")
+  for (width, height, size) in [(360, 700, (360.0, 291.0)), (1280, 800, (836.0, 563.0))] {
+    tab.resize(width, height)
+    box = tab.bounding_box(map)
+    expect (box.width.round(), box.height.round()) == size
+  }
 }
