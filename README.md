@@ -91,6 +91,10 @@ A press zooms by half as much again, up to five times the scale of the whole sea
 presses make the widest country's stamps 64 pixels across. A drag on the map never pans and a
 second finger is ignored. The zoom needs no pinch or wheel, and has neither.
 
+Since a finger on the map can't scroll the page, a window up to 900 pixels wide keeps the map at
+least 96 pixels shorter than itself. In a wider one, the zoom's buttons and the letters are beside
+it. So any window of at least 320 by 260 shows something 44 pixels across to scroll by.
+
 ## Limits
 
 - **Five stamps stay in the tray,** which is always refilled.
@@ -224,6 +228,8 @@ it, or more spent than earned. The album's scenes aren't judged against their wi
   zooming.tests).
 - **What can be reached,** at four sizes of window: the keyboard can scroll to every letter, toasts
   don't block the map, and the buttons beside the scales keep still (reaching.tests).
+- **A finger has room to scroll** the page, wherever it's scrolled, and the order form, in 56
+  windows from 320 by 260 up (scrolling.tests). Touch is Chromium's emulation.
 - **The printer's designs, the gestures and all that the page shows.** A robot plays three games to
   the end, which shows that every letter can be answered. No test shows that all 54 stars can be
   won.

@@ -39,8 +39,11 @@
 
 @media (max-width: 900px) {
   .app { height: auto; min-height: 100dvh; }
-  .desk { grid-template: max(32rem, 100dvh - 16rem) 1fr / minmax(0, 1fr); }
-  .chart { grid-template: minmax(0, 1fr) 3rem / minmax(0, 1fr); }
+  .desk { grid-template: auto 1fr / minmax(0, 1fr); }
+  .workspace { max-height: max(32rem, 100dvh - 16rem); }
+
+  /* A finger on the map can't scroll, so the window always has 48 pixels above it or below it. */
+  .chart { grid-template: minmax(0, calc(100svh - 2 * 48px)) 3rem / minmax(0, 1fr); }
 }
 
 @media (prefers-reduced-motion: reduce) {

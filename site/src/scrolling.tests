@@ -40,7 +40,7 @@ fn Phone.swipe(self, distance: F64) {
   hold = holds[if distance < 0.0 { holds.size - 1 } else { 0 }]
   (x, y) = (hold.x + fingertip / 2.0, hold.y + fingertip / 2.0)
   @tab.finger_down(css("html"), x, y - @page().y)
-  @tab.finger_move(css("html"), x, (y + distance).clamp(0.0, @height) - @page().y)
+  @tab.finger_move(css("html"), x, (y + distance).clamp(1.0, @height - 1.0) - @page().y)
   @tab.finger_up()
 }
 
@@ -80,7 +80,7 @@ test "on a phone on its side, swipes lead from the map to all the rest, and Pip 
     }
   }
 
-  phone.swipe_and_tap("Back out")
+  for target in ["Order a stamp", "Back out"] { phone.swipe_and_tap(target) }
   phone.swipe_to(map)
   before = phone.page()
   tab.finger_down(map, 300.0, 400.0)
@@ -107,9 +107,8 @@ test "wherever the page is scrolled, in any window, a finger has room to scroll 
       (page, areas) = (phone.page(), phone.drag_areas())
       for scrolled in 0..=(page.height - phone.height).to_int_clamped(0, 9999) by 2 {
         moved = areas.map(area => BoundingBox { ..area, y: area.y - page.y - F64(scrolled) })
-        if phone.fingerholds(moved).is_empty() {
-          panic("there's no room at {width} by {height}, scrolled by {scrolled}")
-        }
+        has_room = not phone.fingerholds(moved).is_empty()
+        expect (width, height, scrolled, has_room) == (width, height, scrolled, true)
       }
     }
   }
