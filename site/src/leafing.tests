@@ -1,6 +1,10 @@
 // Scrolling the album by the keyboard.
 import test_tabs { BrowserTab, becomes_true, css, open_tab, wait }
-import ./steps { choose_river, mail_and_return, mail_to_pip }
+import ./rules/game { Game }
+import ./rules/grid { all_spots }
+import ./rules/helpers { game_with, meadow }
+import ./rules/stamp { Placed }
+import ./steps { choose_river, mail_and_return, mail_to_pip, open_saved }
 
 with test_tabs
 
@@ -9,7 +13,7 @@ const foot = "Found a new country"
 
 fn is_in_sight(tab: BrowserTab, target: Str, height: Int) -> Bool {
   (box, bar) = (tab.bounding_box(target), tab.bounding_box(css(".app > header")))
-  0.0 <= box.y <= F64(height) - box.height and not box.overlaps(bar)
+  0.0 <= box.y.round() <= F64(height) - box.height and not box.overlaps(bar)
 }
 
 // Returns how far down the album the key has gone, in pixels.
@@ -41,4 +45,46 @@ test "Page Down moves the album down, End shows its foot and Home shows its head
 
   tab.press_in(foot, "space")
   expect tab.is_visible("Found a new country?")
+}
+
+// Three scenes, and then a sea that has gone home in 18 pieces, which fill several screens.
+fn long_album() -> Game {
+  land = List.filled_by(108, i => Placed { spot: all_spots[i], stamp: meadow(i) })
+  var playing = game_with(land, answered: 3)
+  for piece in all_spots.chunks(6) { playing.mail(piece, :home) }
+  playing
+}
+
+const windows = [(1280, 800), (1280, 400), (901, 560), (901, 260), (900, 700), (320, 260)]
+
+test "in any window, each key scrolls a long album its own way, and one press reaches either end" {
+  set_time_limit(2m)
+  (width, height) = windows[each(0..6)]
+  tab = open_saved(long_album())
+  tab.resize(width, height)
+  tab.click("Album")
+
+  // The focus is still on the album's tab, where the other keys choose a tab.
+  expect scroll_with(tab, "pagedown") > 0.0 and scroll_with(tab, "pageup") < 0.0
+  tab.press_in("How to play", "tab")
+  for key in ["down", "pagedown", "space"] { expect scroll_with(tab, key) > 0.0 }
+  _ = scroll_with(tab, "end")
+  expect is_in_sight(tab, foot, height)
+  for key in ["up", "pageup"] { expect scroll_with(tab, key) < 0.0 }
+  _ = scroll_with(tab, "home")
+  expect is_in_sight(tab, heading, height)
+}
+
+test "going back up a long album by Shift+Tab never hides a button under the tabs" {
+  set_time_limit(2m)
+  tab = open_saved(long_album())
+  tab.resize(901, 560)
+  tab.click("Album")
+  tab.focus(foot)
+  for _ in 0..18 {
+    tab.press("shift+tab")
+    expect becomes_true(2s, () => is_in_sight(tab, css("button:focus"), 560))
+  }
+
+  expect tab.bounding_box(css(".app > header")).y == 0.0
 }
