@@ -21,7 +21,7 @@ the browser, and Undo goes back up to 50 moves, until the page is reloaded.
 
     stet run --watch                   # serves the page, with Node 22.15 or later
     stet prove --thorough
-    stet test --thorough --scripts     # some tests need Chromium
+    stet test --thorough --scripts     # some tests need Chromium, and one Python
 
 It's written in Stet, whose pages are experimental, and it has been tried only in Chromium.
 
@@ -230,6 +230,9 @@ it, or more spent than earned. The album's scenes aren't judged against their wi
   don't block the map, and the buttons beside the scales keep still (reaching.tests).
 - **A finger has room to scroll** the page, wherever it's scrolled, and the order form, in 56
   windows from 320 by 260 up (scrolling.tests). Touch is Chromium's emulation.
+- **The keyboard scrolls the album,** wide window or narrow: Down, Page Down, Space and End go down,
+  and Up, Page Up and Home go back (leafing.tests). End and Tab reach its foot even past pieces that
+  haven't been drawn yet (test/album_foot.py).
 - **The printer's designs, the gestures and all that the page shows.** A robot plays three games to
   the end, which shows that every letter can be answered. No test shows that all 54 stars can be
   won.

@@ -22,7 +22,7 @@
   --radius: 4px;
 }
 
-.app { display: grid; grid-template: auto minmax(0, 1fr) / minmax(0, 1fr); height: max(100dvh, 32rem); }
+.app { display: grid; grid-template: auto minmax(0, 1fr) / minmax(0, 1fr); min-height: 100dvh; }
 .room { height: 100%; margin: 0; padding: 0; }
 .desk { display: grid; grid-template: minmax(0, 1fr) / minmax(0, 1fr) 25rem; height: 100%; }
 .workspace { display: grid; grid-template: minmax(0, 1fr) auto auto / minmax(0, 1fr); }
@@ -37,8 +37,18 @@
 .toasts, .toast { pointer-events: none; }
 .toast button { display: none; }
 
+/* The desk fits a wide window. The album always scrolls with the page, so that the keys scroll it
+   wherever the focus is. */
+@media (width > 900px) {
+  .app:has(.desk) { height: max(100dvh, 32rem); }
+}
+
+@media (width > 900px) and (min-height: 32rem) {
+  .app > header { position: sticky; top: 0; z-index: 2; }
+  .album button { scroll-margin-top: 4.25rem; }
+}
+
 @media (max-width: 900px) {
-  .app { height: auto; min-height: 100dvh; }
   .desk { grid-template: auto 1fr / minmax(0, 1fr); }
   .workspace { max-height: max(32rem, 100dvh - 16rem); }
 

@@ -1,4 +1,4 @@
-.album { height: 100%; padding: clamp(0.5rem, 2vw, 1.5rem); overflow: auto; background: var(--desk); }
+.album { height: 100%; padding: clamp(0.5rem, 2vw, 1.5rem); background: var(--desk); }
 
 .leaf {
   --block-height: 15rem;

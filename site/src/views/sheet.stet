@@ -6,7 +6,8 @@ import ../art/scene { Scene, Track }
 import ../art/scenery { Scenery }
 import ../rules/stamp { Placed, Stamp }
 
-// A picture of some stamps by themselves.
+// A picture of some stamps by themselves. Its aspect ratio keeps its room while it's out of sight
+// and not laid out.
 pub view Specimen(stamps: [Placed], label: Str) {
   live bounds = Frame.around(stamps.map(placed => placed.spot), 3.0)
 
@@ -15,6 +16,7 @@ pub view Specimen(stamps: [Placed], label: Str) {
     viewBox={@bounds.view_box()}
     width={@bounds.size.x}
     height={@bounds.size.y}
+    style.aspect-ratio="{@bounds.size.x} / {@bounds.size.y}"
     role="img"
     aria-label={label}
   >
