@@ -1,6 +1,11 @@
 // Dragging a stamp from the tray, while something else is going on.
+import json
 import test_tabs { BrowserTab, css, open_tab, wait }
-import ./steps { map, pocket, saved_game, stamps_on_map }
+import ./rules/game { Game }
+import ./rules/helpers { game_with }
+import ./steps {
+  choose_river, click_spots, mail_to_pip, map, pocket, saved_game, scales, stamps_on_map,
+}
 
 with test_tabs
 
@@ -42,4 +47,116 @@ test "the windmill is stuck where it's let go, wherever another finger is on the
     tab.click("Undo")
     wait(1s)
   }
+}
+
+// Each finger goes down, moves and is lifted. These are all the ways for their steps to overlap,
+// where `true` is a step of the finger that drags the stamp.
+fn interleavings() -> List<List<Bool>> {
+  all = List.filled_by(64, bits => List.filled_by(6, i => (bits >> i) & 1 == 1))
+  all.filter(order => order.count(it => it) == 3 and order[..3].has(not order[0]))
+}
+
+fn previewed(tab: BrowserTab) -> Text? { tab.attribute(css(".preview .stamp"), "transform") }
+
+test "whatever another finger does during a drag, and whenever, the stamp follows its own" {
+  set_time_limit(2m)
+  (target, x, y) = [
+    (map, 650.0, 650.0),
+    (map, 350.0, 350.0),
+    (windmill, 30.0, 30.0),
+    (pocket(2), 20.0, 20.0),
+  ][each(0..4)]
+  tab = open_phone()
+  expect interleavings().size == 18
+  for order in interleavings() {
+    var own_steps = 0, other_steps = 0
+    for is_own in order {
+      if is_own { own_steps += 1 } else { other_steps += 1 }
+      match (is_own, if is_own { own_steps } else { other_steps }) {
+        (true, 1) => tab.finger_down(windmill, 20.0, 20.0)
+        (true, 2) => tab.finger_move(map, 550.0, 250.0)
+        (true, _) => tab.finger_up()
+        (false, 1) => tab.finger_down(target, x, y, finger: 2)
+
+        // Any more than a slip, before the drag has begun, would be a gesture of its own.
+        (false, 2) if own_steps < 2 => tab.finger_move(target, x + 2.0, y, finger: 2)
+        (false, 2) => tab.finger_move(map, 750.0, 350.0, finger: 2)
+        (false, _) => tab.finger_up(finger: 2)
+      }
+
+      if own_steps == 2 {
+        expect (order, previewed(tab)) == (order, "translate(500.0 200.0)")
+      }
+    }
+
+    expect (order, stamps_on_map(tab), last_stuck(tab)) == (order, 13, "windmill on (5,2)")
+    expect (order, tab.count(css(".loose, .trail, .offer"))) == (order, 0)
+    tab.press("ctrl+z")
+    wait(500ms)
+  }
+}
+
+test "a finger that outlasts a drag doesn't stick the stamp that's left in hand, or preview it" {
+  tab = open_phone()
+  tab.finger_down(map, 650.0, 650.0, finger: 2)
+  tab.finger_down(windmill, 20.0, 20.0)
+  tab.finger_move(map, 250.0, 650.0)
+  tab.finger_up()
+  tab.finger_move(map, 652.0, 650.0, finger: 2)
+  expect tab.count(css(".preview")) == 0
+  tab.finger_up(finger: 2)
+  expect stamps_on_map(tab) == 12
+  tab.finger_down(map, 650.0, 650.0)
+  expect previewed(tab) == "translate(600.0 600.0)"
+  tab.finger_up()
+  expect last_stuck(tab) == "windmill on (6,6)"
+}
+
+test "a tear goes on past a touch on the tray, and stops once a stamp is dragged from it" {
+  tab = open_phone()
+  tab.finger_down(map, 300.0, 400.0, finger: 2)
+  tab.finger_move(map, 400.0, 400.0, finger: 2)
+  tab.finger_down(windmill, 20.0, 20.0)
+  tab.finger_move(map, 400.0, 300.0, finger: 2)
+  expect tab.texts(css(".loose text")) == ["3¢"]
+  tab.finger_move(map, 650.0, 650.0)
+  tab.finger_move(map, 400.0, 400.0, finger: 2)
+  tab.finger_up()
+  tab.finger_up(finger: 2)
+  expect tab.texts(css(".loose text")) == ["3¢"] and last_stuck(tab) == "windmill on (6,6)"
+}
+
+test "a stamp lands where it's let go, even if an arrow key is pressed on the way" {
+  tab = open_tab("/")
+  tab.finger_down(windmill, 20.0, 20.0)
+  tab.finger_move(map, 550.0, 250.0)
+  tab.press_in(map, "left")
+  expect previewed(tab) == "translate(500.0 200.0)"
+  tab.finger_up()
+  expect last_stuck(tab) == "windmill on (5,2)"
+}
+
+test "however a drag is cut short, the map and the tray work afterward" {
+  set_time_limit(2m)
+  tab = open_tab("/")
+  choose_river(tab)
+  tab.press_in(mail_to_pip, "enter")
+  tab.finger_down(pocket(1), 20.0, 20.0)
+  tab.finger_move(map, 250.0, 650.0)
+  match each("reply", "album", "another tab") {
+    "album" => tab.press_in("Country", "right")
+    "another tab" => tab.store(:local, "game", json.encode(game_with(Game(1).country.stamps)))
+    else => {}
+  }
+
+  wait(1s)
+  tab.finger_up()
+  if tab.is_visible("Back to the country") { tab.click("Back to the country") }
+  tab.click("Country")
+  wait(1s)
+  click_spots(tab, [(5, 5)])
+  expect scales(tab) == "1 stamp: 5¢" and tab.count(css(".carried")) == 0
+  tab.finger_down(pocket(4), 20.0, 20.0)
+  tab.finger_move(map, 550.0, 250.0)
+  expect tab.count(css(".carried")) == 1
 }
