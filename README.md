@@ -35,6 +35,15 @@ whatever it would if it were traced afresh, which may be nothing.
 If one tear cuts off two headlands, a stamp that links them bridges nothing, so both are lifted. A
 piece that was chosen stamp by stamp stays as it is.
 
+## One pointer at a time
+
+A stamp that's dragged from the tray lands where its own finger or mouse lets it go. From the moment
+that it's touched, any other finger on the map does nothing, whether it came before or after. That
+finger has to be lifted and put down again before it counts.
+
+A tear that's already under way goes on until the stamp is really dragged, and then stays as it is.
+Other fingers on the tray are ignored from then on too.
+
 ## The purse
 
 It starts empty, and only orders and bringing a piece back take from it. Each star pays 3¢, and a
@@ -212,6 +221,8 @@ it, or more spent than earned. The album's scenes aren't judged against their wi
 - **A stamp that bridges the tear** fastens the piece again, and the page tells the tear of each
   stamp that's stuck or ordered (freeing.tests, joining.tests). Every page test also checks, after
   each event, that a traced piece is still loose (tearing.stet).
+- **A dragged stamp follows its own finger,** in every order of its steps and another finger's, on
+  the map or the tray (carrying.tests).
 - **Ordering** works by touch, mouse or keyboard alone, zoomed or not, at 360 by 700, where the map
   is as large as it was. Backing out changes nothing, and two tabs can't spend the same cents
   (ordering.tests, designing.tests, earning.tests, lagging.tests). The form's lists are the

@@ -1,8 +1,8 @@
 // What the pointer and the arrow keys do on the map.
-import page
 import ../art/point { Point }
 import ../rules/grid { Side, Spot, all_spots }
 import ./camera
+import ./carrying
 import ./hand
 import ./ordering
 import ./play
@@ -16,7 +16,9 @@ type Press { pointer: Int, from: Point, is_tracing: Bool = false }
 var press: Press? = none
 
 // The spot that the pointer is over, or that the arrow keys have reached.
-pub var cursor: Spot? = none
+var pointed: Spot? = none
+
+pub live cursor = if carrying.drag is none { @pointed } else { carrying.spot }
 
 // The dotted squares.
 pub live offers = hand.offers + ordering.offers
@@ -26,18 +28,25 @@ fn point_of(event: PointerEvent) -> Point {
   camera.shown.point_at(Point(event.x, event.y), Point(event.width, event.height))
 }
 
+// The map follows one pointer at a time, and takes up none while a stamp in the tray is held.
+fn heeds(event: PointerEvent) -> Bool {
+  if @press is some(it) { it.pointer == event.id } else { not carrying.is_gripping }
+}
+
 pub fn pointer_down(event: PointerEvent) {
-  if ordering.is_picking { return }
-  if event.button != 0 or (@press is some(other) and other.pointer != event.id) { return }
+  if ordering.is_picking or event.button != 0 or not heeds(event) { return }
   @press = Press { pointer: event.id, from: point_of(event) }
-  @cursor = point_of(event).spot()
+  @pointed = point_of(event).spot()
 }
 
 pub fn pointer_move(event: PointerEvent) {
+  carrying.release(event)  // A mouse can be let go unheard, as under the browser's menu.
+
+  // A finger doesn't hover, so one with no press is one that's being ignored.
+  if not heeds(event) or (event.touch and @press is none) { return }
   point = point_of(event)
-  @cursor = point.spot()
+  @pointed = point.spot()
   stroke = copy @press else return
-  if stroke.pointer != event.id { return }
   if not stroke.is_tracing {
     if point.distance(stroke.from) < least_stroke { return }
     @press = Press { ..stroke, is_tracing: true }
@@ -55,6 +64,14 @@ pub fn pointer_up(event: PointerEvent) {
   if not stroke.is_tracing { choose(stroke.from.spot()) }
 }
 
+pub fn pointer_cancel(event: PointerEvent) {
+  if heeds(event) { interrupt() }
+}
+
+pub fn pointer_leave(event: PointerEvent) {
+  if heeds(event) { leave() }
+}
+
 // A square is picked by the click, since one that followed a tap would land on the order form.
 pub fn click(event: PointerEvent) {
   if ordering.is_picking { choose(point_of(event).spot()) }
@@ -63,19 +80,12 @@ pub fn click(event: PointerEvent) {
 // Forgets a press whose end the map won't hear, or shouldn't act on.
 pub fn interrupt() { @press = none }
 
-// Follows a stamp that's being dragged from the tray, whose events the map doesn't hear.
-pub fn carry(pointer: Point) {
-  box = page.rect("#map") else return
-  pixel = Point(pointer.x - box.x, pointer.y - box.y)
-  is_over = 0.0 <= pixel.x < box.width and 0.0 <= pixel.y < box.height
-  @cursor = if is_over {
-    camera.shown.point_at(pixel, Point(box.width, box.height)).spot()
-  } else {
-    none
-  }
+// A finger that's only resting on the map does nothing more, once another has gone to the tray.
+pub fn give_way() {
+  if @press is some(it) and not it.is_tracing { interrupt() }
 }
 
-pub fn leave() { @cursor = none }
+pub fn leave() { @pointed = none }
 
 pub fn step(side: Side) {
   seen = camera.in_view()
@@ -87,7 +97,7 @@ pub fn step(side: Side) {
 
   spot = next else return
   camera.look(:following(spot))
-  if camera.in_view().shows(spot) { @cursor = spot }
+  if camera.in_view().shows(spot) { @pointed = spot }
 }
 
 pub fn choose(chosen: Spot?) {

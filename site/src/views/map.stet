@@ -42,8 +42,8 @@ pub view CountryMap() {
       on.pointermove={gestures.pointer_move(event)}
       on.pointerup={gestures.pointer_up(event)}
       on.click={gestures.click(event)}
-      on.pointercancel={gestures.interrupt()}
-      on.pointerleave={gestures.leave()}
+      on.pointercancel={gestures.pointer_cancel(event)}
+      on.pointerleave={gestures.pointer_leave(event)}
       on.keydown.up.prevent={gestures.step(:north)}
       on.keydown.right.prevent={gestures.step(:east)}
       on.keydown.down.prevent={gestures.step(:south)}
