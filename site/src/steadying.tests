@@ -1,0 +1,71 @@
+// The map keeps still under a press.
+import test_tabs { BrowserTab, css, wait }
+import ./rules/game { Game }
+import ./rules/helpers { spot }
+import ./steps { map, open_saved, pocket, scales }
+
+with test_tabs
+
+const windmill = pocket(4)
+
+// With these five stamps sent home, the windmill fits no shore.
+fn open_with_stray(by_touch: Bool) -> BrowserTab {
+  var playing = Game(1)
+  for (x, y) in [(5, 3), (3, 4), (4, 5), (6, 5), (7, 4)] { playing.mail([spot(x, y)], :home) }
+  tab = open_saved(playing)
+  if by_touch { tab.resize(360, 700) }
+  tab
+}
+
+fn view_of(tab: BrowserTab) -> Text { tab.attribute(map, "viewBox") else panic("it has no frame") }
+
+// A finger or a mouse, which moves over the glass and knows nothing of what the map does under it.
+type Hand { tab: BrowserTab, by_touch: Bool }
+
+// Where a point of the sea is now, in pixels from the map's corner. It's measured in stamps.
+fn Hand.aim(self, x: F64, y: F64) -> (F64, F64) {
+  sea = @tab.bounding_box(css(".sea"))
+  edge = @tab.bounding_box(css(".chart-edge"))
+  stamp = edge.width / 12.4  // The chart's edge lies a fifth of a stamp outside the sea.
+  (edge.x - sea.x + (x + 0.2) * stamp, edge.y - sea.y + (y + 0.2) * stamp)
+}
+
+fn Hand.press(self, at: (F64, F64)) {
+  if @by_touch { return @tab.finger_down(css(".sea"), at.0, at.1) }
+  @tab.point_at(css(".sea"), at.0, at.1)
+  @tab.pointer_down()
+}
+
+fn Hand.slide(self, from: (F64, F64), to: (F64, F64), time: Duration) {
+  for step in 1..=5 {
+    wait(time / 5)
+    share = F64(step) / 5.0
+    (x, y) = (from.0 + (to.0 - from.0) * share, from.1 + (to.1 - from.1) * share)
+    if @by_touch { @tab.finger_move(css(".sea"), x, y) } else { @tab.point_at(css(".sea"), x, y) }
+  }
+}
+
+fn Hand.release(self) {
+  if @by_touch { @tab.finger_up() } else { @tab.pointer_up() }
+}
+
+test "a tear that's begun with a stray in hand frees what it was aimed at, however slow it is" {
+  set_time_limit(2m)
+  by_touch = each(false, true)
+  tab = open_with_stray(by_touch)
+  (hand, framed) = (Hand { tab, by_touch }, view_of(tab))
+  for time in [500ms, 100ms, 2s] {
+    tab.click(windmill)
+    wait(1s)
+    expect view_of(tab) != framed and scales(tab).starts_with("This stamp fits no shore")
+    (from, to) = (hand.aim(4.0, 4.0), hand.aim(5.0, 4.0))
+    hand.press(from)
+    hand.slide(from, to, time)
+    hand.release()
+    expect scales(tab) == "2 stamps: 3 + 1 = 4¢"
+    expect tab.attribute(windmill, "aria-pressed") == "false"
+    wait(1s)
+    expect view_of(tab) == framed
+    tab.click("Mend")
+  }
+}
