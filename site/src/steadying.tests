@@ -2,7 +2,7 @@
 import test_tabs { BrowserTab, css, wait }
 import ./rules/game { Game }
 import ./rules/helpers { spot }
-import ./steps { map, open_saved, pocket, scales }
+import ./steps { click_spots, map, open_saved, pocket, saved_land, scales }
 
 with test_tabs
 
@@ -68,4 +68,62 @@ test "a tear that's begun with a stray in hand frees what it was aimed at, howev
     expect view_of(tab) == framed
     tab.click("Mend")
   }
+}
+
+// Each of these has the view set off for another frame.
+type Cause = stray_picked_up | stray_put_back | order_begun | stamp_stuck | piece_sent | move_undone
+
+fn set_off(tab: BrowserTab, cause: Cause) {
+  match cause {
+    :stray_picked_up => tab.press("4")
+    :stray_put_back | :order_begun => {
+      tab.press("4")
+      wait(1s)
+      tab.press(if cause == :order_begun { "o" } else { "escape" })
+    }
+    :stamp_stuck => {
+      tab.press("2")
+      click_spots(tab, [(2, 3)])
+    }
+    :piece_sent | :move_undone => {
+      click_spots(tab, [(3, 3)])
+      tab.press_in("Send home", "enter")
+      if cause == :move_undone {
+        wait(1s)
+        tab.press("ctrl+z")
+      }
+    }
+  }
+}
+
+test "whatever has set the view moving, it keeps still from press to release, and then goes on" {
+  set_time_limit(2m)
+  (cause, slides) = (Cause.all[each(0..6)], each(false, true))
+  tab = open_with_stray(false)
+  hand = Hand { tab, by_touch: slides }
+  set_off(tab, cause)
+  wait(100ms)
+  (from, to) = (hand.aim(5.5, 4.5), hand.aim(5.5, 5.5))
+  hand.press(from)
+  pressed = view_of(tab)
+  always(() => view_of(tab) == pressed, () => hand.slide(from, if slides { to } else { from }, 1s))
+  hand.release()
+  wait(1s)
+  followed = view_of(tab)
+  tab.reload()
+  expect followed != pressed and followed == view_of(tab)
+}
+
+test "a stray that's dragged from the tray lands under the finger, once the whole sea is shown" {
+  tab = open_with_stray(true)
+  (hand, framed) = (Hand { tab, by_touch: true }, view_of(tab))
+  tab.finger_down(windmill, 20.0, 20.0)
+  tab.finger_move(css(".sea"), 50.0, 50.0)
+  wait(1s)
+  expect view_of(tab) != framed
+  (low, high) = (hand.aim(1.0, 1.0), hand.aim(2.0, 2.0))
+  expect low.0 < 50.0 < high.0 and low.1 < 50.0 < high.1
+  expect tab.attribute(css(".preview .stamp"), "transform") == "translate(100.0 100.0)"
+  hand.release()
+  expect saved_land(tab).has((1, 1))
 }
