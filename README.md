@@ -96,6 +96,10 @@ through sticking, ordering, tearing, mailing, bringing back, Undo and whatever a
 "Show all", zooming back out to the country's scale, a reload or a fresh start has it follow the
 country again.
 
+From a press on the map until its release, the view doesn't move by itself, even if it was gliding.
+It catches up afterward. A stamp that fits no shore still shows the whole sea as it's dragged from
+the tray, and its preview stays under the pointer.
+
 A press zooms by half as much again, up to five times the scale of the whole sea. At 360 by 700, two
 presses make the widest country's stamps 64 pixels across. A drag on the map never pans and a
 second finger is ignored. The zoom needs no pinch or wheel, and has neither.
@@ -237,6 +241,8 @@ it, or more spent than earned. The album's scenes aren't judged against their wi
 - **The zoom** reaches each corner of a full sea on a phone, by touch, mouse or keyboard alone. The
   hand, the tear, the save and Undo outlast it, and its buttons hide none of the map (looking.tests,
   zooming.tests).
+- **The view keeps still under a press,** whatever had set it moving, and follows the country again
+  afterward (steadying.tests).
 - **What can be reached,** at four sizes of window: the keyboard can scroll to every letter, toasts
   don't block the map, and the buttons beside the scales keep still (reaching.tests).
 - **A finger has room to scroll** the page, wherever it's scrolled, and the order form, in 56

@@ -28,7 +28,9 @@ pub live shown = @zoomed else @whole_country
 pub live is_zoomed = @zoomed is not none
 pub live can_zoom_in = @zoomed.map(zooming.can_enlarge) else true
 
+// It waits while the map is pressed, or the tear would run where the pointer never went.
 task glide {
+  run while not gestures.is_pressed
   restart on @goal
 
   from = @whole_country

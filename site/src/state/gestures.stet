@@ -11,9 +11,13 @@ import ./tearing
 // A press that moves less than this, in hundredths of a stamp, is a click.
 const least_stroke = 30.0
 
-type Press { pointer: Int, from: Point, is_tracing: Bool = false }
+// A press that's resting is a click, unless it goes on to trace.
+type Purpose = resting | tracing | picking
+type Press { pointer: Int, from: Point, purpose: Purpose }
 
 var press: Press? = none
+
+pub live is_pressed = @press is not none
 
 // The spot that the pointer is over, or that the arrow keys have reached.
 var pointed: Spot? = none
@@ -34,8 +38,9 @@ fn heeds(event: PointerEvent) -> Bool {
 }
 
 pub fn pointer_down(event: PointerEvent) {
-  if ordering.is_picking or event.button != 0 or not heeds(event) { return }
-  @press = Press { pointer: event.id, from: point_of(event) }
+  if event.button != 0 or not heeds(event) { return }
+  purpose: Purpose = if ordering.is_picking { :picking } else { :resting }
+  @press = Press { pointer: event.id, from: point_of(event), purpose }
   @pointed = point_of(event).spot()
 }
 
@@ -47,9 +52,10 @@ pub fn pointer_move(event: PointerEvent) {
   point = point_of(event)
   @pointed = point.spot()
   stroke = copy @press else return
-  if not stroke.is_tracing {
+  if stroke.purpose == :picking { return }
+  if stroke.purpose == :resting {
     if point.distance(stroke.from) < least_stroke { return }
-    @press = Press { ..stroke, is_tracing: true }
+    @press = Press { ..stroke, purpose: :tracing }
     hand.put_back()
     tearing.start_at(stroke.from.nearest_crossing())
   }
@@ -61,7 +67,7 @@ pub fn pointer_up(event: PointerEvent) {
   stroke = copy @press else return
   if stroke.pointer != event.id { return }
   @press = none
-  if not stroke.is_tracing { choose(stroke.from.spot()) }
+  if stroke.purpose == :resting { choose(stroke.from.spot()) }
 }
 
 pub fn pointer_cancel(event: PointerEvent) {
@@ -82,7 +88,7 @@ pub fn interrupt() { @press = none }
 
 // A finger that's only resting on the map does nothing more, once another has gone to the tray.
 pub fn give_way() {
-  if @press is some(it) and not it.is_tracing { interrupt() }
+  if @press is some(it) and it.purpose != :tracing { interrupt() }
 }
 
 pub fn leave() { @pointed = none }
