@@ -1,5 +1,5 @@
 // The map keeps still under a press.
-import test_tabs { BrowserTab, css, wait }
+import test_tabs { BrowserTab, css, open_blank_tab, wait }
 import ./rules/game { Game }
 import ./rules/helpers { spot }
 import ./steps { click_spots, map, open_saved, pocket, saved_land, scales }
@@ -126,4 +126,30 @@ test "a stray that's dragged from the tray lands under the finger, once the whol
   expect tab.attribute(css(".preview .stamp"), "transform") == "translate(100.0 100.0)"
   hand.release()
   expect saved_land(tab).has((1, 1))
+}
+
+test "the map keeps its place at the foot of a phone's page, though a tear shortens the letters" {
+  tab = open_blank_tab()
+  tab.add_touch_screen()
+  tab.visit("/")
+  tab.resize(360, 700)
+  tab.scroll_by(css(".scales"), 0.0, 1000.0)
+  wait(1s)
+  (sea, page) = (tab.bounding_box(css(".sea")), tab.bounding_box(css("html")))
+  expect (page.y + page.height - 700.0).abs() < 1.0
+
+  // A step that was aimed at the map itself would scroll all of it into view.
+  hand = Hand { tab, by_touch: true }
+  for i, (x, y) in [hand.aim(6.0, 6.0), hand.aim(6.0, 5.0), hand.aim(7.0, 5.0)] {
+    down = y + sea.y - page.y
+    if i == 0 {
+      tab.finger_down(css("html"), x, down)
+    } else {
+      tab.finger_move(css("html"), x, down)
+    }
+  }
+
+  expect scales(tab) == "1 stamp: 1¢" and tab.bounding_box(css(".sea")) == sea
+  tab.finger_up()
+  expect tab.bounding_box(css("html")).height < page.height
 }
