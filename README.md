@@ -242,7 +242,7 @@ it, or more spent than earned. The album's scenes aren't judged against their wi
   hand, the tear, the save and Undo outlast it, and its buttons hide none of the map (looking.tests,
   zooming.tests).
 - **The view keeps still under a press,** whatever had set it moving, and follows the country again
-  afterward (steadying.tests).
+  afterward. Nor does a phone's page slide as the letters' words change (steadying.tests).
 - **What can be reached,** at four sizes of window: the keyboard can scroll to every letter, toasts
   don't block the map, and the buttons beside the scales keep still (reaching.tests).
 - **A finger has room to scroll** the page, wherever it's scrolled, and the order form, in 56

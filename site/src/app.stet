@@ -76,7 +76,7 @@ view Page() {
 }
 
 view Desk() {
-  <div class="desk">
+  <div class="desk" style.min-height="{gestures.least_desk_height}px">
     <div class="workspace">
       <div class="chart"><CountryMap/><Helm/></div>
       <Scales/>

@@ -1,4 +1,5 @@
 // What the pointer and the arrow keys do on the map.
+import page
 import ../art/point { Point }
 import ../rules/grid { Side, Spot, all_spots }
 import ./camera
@@ -13,11 +14,14 @@ const least_stroke = 30.0
 
 // A press that's resting is a click, unless it goes on to trace.
 type Purpose = resting | tracing | picking
-type Press { pointer: Int, from: Point, purpose: Purpose }
+type Press { pointer: Int, from: Point, purpose: Purpose, desk_height: F64 }
 
 var press: Press? = none
 
 pub live is_pressed = @press is not none
+
+// In pixels. If the letters got shorter during a press, a phone's page would scroll under it.
+pub live least_desk_height = @press?.desk_height else 0.0
 
 // The spot that the pointer is over, or that the arrow keys have reached.
 var pointed: Spot? = none
@@ -40,7 +44,8 @@ fn heeds(event: PointerEvent) -> Bool {
 pub fn pointer_down(event: PointerEvent) {
   if event.button != 0 or not heeds(event) { return }
   purpose: Purpose = if ordering.is_picking { :picking } else { :resting }
-  @press = Press { pointer: event.id, from: point_of(event), purpose }
+  desk = page.rect(".desk") else panic("the map isn't showing")
+  @press = Press { pointer: event.id, from: point_of(event), purpose, desk_height: desk.height }
   @pointed = point_of(event).spot()
 }
 
