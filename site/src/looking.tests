@@ -6,7 +6,7 @@ import ./rules/helpers { game_with, meadow }
 import ./rules/stamp { Placed }
 import ./steps {
   click_spots, launch_sailboat, map, open_saved, pocket, press_all, saved_game, scales,
-  stamps_on_map, trace_through, whereabouts,
+  stamps_on_map, trace_through, view_of, whereabouts,
 }
 
 with test_tabs
@@ -21,8 +21,6 @@ fn full_sea_on_a_phone() -> BrowserTab {
   tab.resize(360, 700)
   tab
 }
-
-fn view_of(tab: BrowserTab) -> Text { tab.attribute(map, "viewBox") else panic("it has no frame") }
 
 fn stamp_box(tab: BrowserTab, x: Int, y: Int) -> BoundingBox {
   tab.bounding_box(css(".land .stamp[transform='translate({x * 100}.0 {y * 100}.0)'] .meadow"))

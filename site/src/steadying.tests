@@ -2,7 +2,7 @@
 import test_tabs { BrowserTab, css, open_blank_tab, wait }
 import ./rules/game { Game }
 import ./rules/helpers { spot }
-import ./steps { click_spots, map, open_saved, pocket, saved_land, scales }
+import ./steps { click_spots, map, open_saved, pocket, saved_land, scales, view_of }
 
 with test_tabs
 
@@ -16,8 +16,6 @@ fn open_with_stray(by_touch: Bool) -> BrowserTab {
   if by_touch { tab.resize(360, 700) }
   tab
 }
-
-fn view_of(tab: BrowserTab) -> Text { tab.attribute(map, "viewBox") else panic("it has no frame") }
 
 // A finger or a mouse, which moves over the glass and knows nothing of what the map does under it.
 type Hand { tab: BrowserTab, by_touch: Bool }

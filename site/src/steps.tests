@@ -9,6 +9,10 @@ pub fn pocket(number: Int) -> Text { css(".pocket:nth-of-type({number})") }
 
 pub fn stamps_on_map(tab: BrowserTab) -> Int { tab.count(css(".land .stamp")) }
 
+pub fn view_of(tab: BrowserTab) -> Text {
+  tab.attribute(map, "viewBox") else panic("it has no frame")
+}
+
 pub fn whereabouts(tab: BrowserTab) -> Text { tab.texts(css("#whereabouts")).join("") }
 
 // The point is measured in stamps, from the northwest corner of the sea.

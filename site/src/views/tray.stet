@@ -50,7 +50,9 @@ view TrayStamp(slot: Slot, stamp: Stamp) {
     <Single stamp={@shown}/>
   </button>
   if @is_held and carrying.drag is some(drag) and drag.slot == slot {
-    <div class="carried" style.left="{drag.at.x}px" style.top="{drag.at.y}px"><Single stamp={@shown}/></div>
+    <div class="carried" style.left="{drag.at.x}px" style.top="{drag.at.y}px">
+      <Single stamp={@shown}/>
+    </div>
   }
 }
 
