@@ -1,5 +1,9 @@
 # Reviews
 
+Each review says how things stood at its commit. Two of their bugs are still open: "Back to the
+country" can leave the player in the album, and the second half of a double click can choose a
+stamp. The other six have been fixed.
+
 ## 2027-01-08, second review, at 6a341b5
 
 Five more bugs were found, and none is fixed. All are in how the page is worked: none was found in
