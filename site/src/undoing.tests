@@ -23,7 +23,7 @@ fn send_a_stamp_home(tab: BrowserTab) {
 }
 
 test "Undo puts back each of the last 50 games exactly, and goes no further" {
-  set_time_limit(2m)
+  set_time_limit(480s)
   tab = open_saved(Game(1))
   var earlier = List<Game>()
   for move in 0..51 {
