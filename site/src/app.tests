@@ -1,7 +1,8 @@
 import test_tabs { css, open_tab, wait }
+import ./devices { open_phone }
 import ./steps {
   choose_river, click_spots, launch_sailboat, mail_and_return, mail_to_pip, pocket, press_all,
-  scales, stamps_on_map, trace_through, whereabouts,
+  saved_game, scales, stamps_on_map, trace_through, whereabouts,
 }
 
 with test_tabs
@@ -120,15 +121,14 @@ test "moves that couldn't be saved are saved with the next, once there's room" {
   launch_sailboat(tab)
   tab.set_storage_full(true)
   press_all(tab, "up up 2 enter down right 4 enter ctrl+z")
-  expect stamps_on_map(tab) == 14 and steps.saved_game(tab).country.stamps.size == 13
+  expect stamps_on_map(tab) == 14 and saved_game(tab).country.stamps.size == 13
   tab.set_storage_full(false)
   press_all(tab, "4 enter")
-  expect steps.saved_game(tab).country.stamps.size == 15
+  expect saved_game(tab).country.stamps.size == 15
 }
 
 test "both views fit a phone" {
-  tab = open_tab("/")
-  tab.resize(360, 700)
+  tab = open_phone(:mouse)
   choose_river(tab)
   expect not tab.overflows_horizontally(css("html"))
   mail_and_return(tab, mail_to_pip)

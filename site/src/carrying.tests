@@ -3,6 +3,7 @@ import json
 import test_tabs { BrowserTab, css, open_tab, wait }
 import ./rules/game { Game }
 import ./rules/helpers { game_with }
+import ./devices { open_phone }
 import ./steps {
   choose_river, click_spots, mail_to_pip, map, pocket, saved_game, scales, stamps_on_map,
 }
@@ -10,12 +11,6 @@ import ./steps {
 with test_tabs
 
 const windmill = pocket(4)
-
-fn open_phone() -> BrowserTab {
-  tab = open_tab("/")
-  tab.resize(360, 700)
-  tab
-}
 
 fn last_stuck(tab: BrowserTab) -> Text {
   placed = saved_game(tab).country.stamps.last() else panic("the country is empty")
@@ -27,7 +22,7 @@ type Meddling = comes_late | rests_and_slips | rests_and_lifts
 test "the windmill is stuck where it's let go, wherever another finger is on the map" {
   set_time_limit(2m)
   meddling = Meddling.all[each(0..3)]
-  tab = open_phone()
+  tab = open_phone(:finger)
 
   // These are a dotted square, one that isn't, and the stag.
   for (x, y) in [(650.0, 650.0), (250.0, 650.0), (350.0, 350.0)] {
@@ -66,7 +61,7 @@ test "whatever another finger does during a drag, and whenever, the stamp follow
     (windmill, 30.0, 30.0),
     (pocket(2), 20.0, 20.0),
   ][each(0..4)]
-  tab = open_phone()
+  tab = open_phone(:finger)
   expect interleavings().size == 18
   for order in interleavings() {
     var own_steps = 0, other_steps = 0
@@ -97,7 +92,7 @@ test "whatever another finger does during a drag, and whenever, the stamp follow
 }
 
 test "a finger that outlasts a drag doesn't stick the stamp that's left in hand, or preview it" {
-  tab = open_phone()
+  tab = open_phone(:finger)
   tab.finger_down(map, 650.0, 650.0, finger: 2)
   tab.finger_down(windmill, 20.0, 20.0)
   tab.finger_move(map, 250.0, 650.0)
@@ -113,7 +108,7 @@ test "a finger that outlasts a drag doesn't stick the stamp that's left in hand,
 }
 
 test "a tear goes on past a touch on the tray, and stops once a stamp is dragged from it" {
-  tab = open_phone()
+  tab = open_phone(:finger)
   tab.finger_down(map, 300.0, 400.0, finger: 2)
   tab.finger_move(map, 400.0, 400.0, finger: 2)
   tab.finger_down(windmill, 20.0, 20.0)

@@ -1,9 +1,7 @@
 // The choices on the order form, and what paying for them does.
 import test_tabs { BrowserTab, css, open_tab, wait }
 import ./rules/helpers { game_with_15_cents }
-import ./steps {
-  click_spots, design_for, mail_and_return, open_saved, purse, saved_game, scales, stamps_on_map,
-}
+import ./steps { click_spots, design_for, mail_and_return, open_saved, purse, saved_game, scales }
 
 with test_tabs
 

@@ -1,9 +1,10 @@
 // What the page says of the purse.
 import json
-import test_tabs { css, open_tab, wait }
+import test_tabs { css, open_tab }
 import ./rules/helpers { game_with_15_cents }
 import ./steps {
-  choose_river, click_spots, mail_and_return, mail_to_pip, open_saved, purse, scales, stamps_on_map,
+  choose_river, click_spots, launch_sailboat, mail_and_return, mail_to_pip, purse, scales,
+  stamps_on_map, trace_through,
 }
 
 with test_tabs
@@ -46,14 +47,14 @@ test "a save that has spent more than it earned is set aside" {
   expect stamps_on_map(tab) == 12
     and purse(tab) == "0¢"
     and scales(tab).contains("couldn't be read")
-  steps.launch_sailboat(tab)
+  launch_sailboat(tab)
   expect tab.stored(:local, "game.unread") == overdrawn
 }
 
 test "the purse and what home pays are in sight beside the longest sum, and the map is no smaller" {
   set_time_limit(2m)
   tab = open_tab("/")
-  steps.trace_through(tab, [(3, 3), (8, 3), (8, 6), (3, 6), (3, 3)])
+  trace_through(tab, [(3, 3), (8, 3), (8, 6), (3, 6), (3, 3)])
 
   // The map's sizes are those that it had before there was a purse.
   for (width, height, map_width, map_height) in [

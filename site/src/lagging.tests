@@ -5,8 +5,7 @@ import ./rules/game { Game }
 import ./rules/helpers { game_with_15_cents, spot }
 import ./rules/robot
 import ./steps {
-  choose_river, design_for, purse, launch_sailboat, mail_to_pip, map, open_saved, press_all,
-  saved_game, stamps_on_map,
+  design_for, launch_sailboat, mail_to_pip, open_saved, press_all, purse, saved_game, stamps_on_map,
 }
 
 with test_tabs

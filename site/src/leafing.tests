@@ -1,9 +1,10 @@
 // Scrolling the album by the keyboard.
-import test_tabs { BrowserTab, becomes_true, css, open_tab, wait }
+import test_tabs { BoundingBox, BrowserTab, becomes_true, css, open_tab, wait }
 import ./rules/game { Game }
 import ./rules/grid { all_spots }
 import ./rules/helpers { game_with, meadow }
 import ./rules/stamp { Placed }
+import ./devices { is_within, window }
 import ./steps { choose_river, mail_and_return, mail_to_pip, open_saved }
 
 with test_tabs
@@ -11,9 +12,10 @@ with test_tabs
 const heading = css(".album h2")
 const foot = "Found a new country"
 
-fn is_in_sight(tab: BrowserTab, target: Str, height: Int) -> Bool {
+// Scrolling can stop a fraction of a pixel short, so the target's place is rounded.
+fn shows_clear_of_tabs(tab: BrowserTab, target: Str, shown: BoundingBox) -> Bool {
   (box, bar) = (tab.bounding_box(target), tab.bounding_box(css(".app > header")))
-  0.0 <= box.y.round() <= F64(height) - box.height and not box.overlaps(bar)
+  is_within(shown, BoundingBox { ..box, y: box.y.round() }) and not box.overlaps(bar)
 }
 
 // Returns how far down the album the key has gone, in pixels.
@@ -36,9 +38,9 @@ test "Page Down moves the album down, End shows its foot and Home shows its head
       if is_by_mouse { tab.click(heading) } else { tab.press_in("How to play", "tab") }
       expect scroll_with(tab, "pagedown") > 0.0
       tab.press("end")
-      expect becomes_true(2s, () => is_in_sight(tab, foot, height))
+      expect becomes_true(2s, () => shows_clear_of_tabs(tab, foot, window(width, height)))
       tab.press("home")
-      expect becomes_true(2s, () => is_in_sight(tab, heading, height))
+      expect becomes_true(2s, () => shows_clear_of_tabs(tab, heading, window(width, height)))
       expect not tab.is_visible("Found a new country?")
     }
   }
@@ -69,10 +71,10 @@ test "in any window, each key scrolls a long album its own way, and one press re
   tab.press_in("How to play", "tab")
   for key in ["down", "pagedown", "space"] { expect scroll_with(tab, key) > 0.0 }
   _ = scroll_with(tab, "end")
-  expect is_in_sight(tab, foot, height)
+  expect shows_clear_of_tabs(tab, foot, window(width, height))
   for key in ["up", "pageup"] { expect scroll_with(tab, key) < 0.0 }
   _ = scroll_with(tab, "home")
-  expect is_in_sight(tab, heading, height)
+  expect shows_clear_of_tabs(tab, heading, window(width, height))
 }
 
 test "going back up a long album by Shift+Tab never hides a button under the tabs" {
@@ -83,7 +85,7 @@ test "going back up a long album by Shift+Tab never hides a button under the tab
   tab.focus(foot)
   for _ in 0..18 {
     tab.press("shift+tab")
-    expect becomes_true(2s, () => is_in_sight(tab, css("button:focus"), 560))
+    expect becomes_true(2s, () => shows_clear_of_tabs(tab, css("button:focus"), window(901, 560)))
   }
 
   expect tab.bounding_box(css(".app > header")).y == 0.0

@@ -4,6 +4,7 @@ import ./rules/game { Game }
 import ./rules/grid { all_spots }
 import ./rules/helpers { game_with, meadow }
 import ./rules/stamp { Placed }
+import ./devices { Pointer, is_within, open_phone }
 import ./steps {
   click_spots, launch_sailboat, map, open_saved, pocket, press_all, saved_game, scales,
   stamps_on_map, trace_through, view_of, whereabouts,
@@ -16,25 +17,8 @@ fn meadows(count: Int) -> Game {
   game_with(List.filled_by(count, i => Placed { spot: all_spots[i], stamp: meadow(i) }))
 }
 
-fn full_sea_on_a_phone() -> BrowserTab {
-  tab = open_saved(meadows(108))
-  tab.resize(360, 700)
-  tab
-}
-
 fn stamp_box(tab: BrowserTab, x: Int, y: Int) -> BoundingBox {
   tab.bounding_box(css(".land .stamp[transform='translate({x * 100}.0 {y * 100}.0)'] .meadow"))
-}
-
-fn is_within(sea: BoundingBox, box: BoundingBox) -> Bool {
-  sea.x <= box.x <= sea.x + sea.width - box.width
-    and sea.y <= box.y <= sea.y + sea.height - box.height
-}
-
-fn push(tab: BrowserTab, label: Str, times: Int, by_touch: Bool = false) {
-  for _ in 0..times {
-    if by_touch { tab.tap(label) } else { tab.click(label) }
-  }
 }
 
 const every_button = [
@@ -44,8 +28,8 @@ const every_button = [
 
 test "a finger or a mouse can zoom in on each corner of the sea, and choose its stamp" {
   set_time_limit(2m)
-  by_touch = each(true, false)
-  tab = full_sea_on_a_phone()
+  pointer = each(Pointer.finger, Pointer.mouse)
+  tab = open_phone(pointer, saved: meadows(108))
   (whole, sea) = (view_of(tab), tab.bounding_box(css(".sea")))
   for (x, y, across, down, cents) in [
     (0, 0, "west", "north", 1),
@@ -53,31 +37,23 @@ test "a finger or a mouse can zoom in on each corner of the sea, and choose its 
     (0, 8, "west", "south", 7),
     (11, 8, "east", "south", 9),
   ] {
-    push(tab, "Zoom in", 2, by_touch: by_touch)
+    pointer.push(tab, "Zoom in", times: 2)
     expect not is_within(sea, stamp_box(tab, x, y))
-    for side in [across, down] { push(tab, "Look {side}", 2, by_touch: by_touch) }
+    for side in [across, down] { pointer.push(tab, "Look {side}", times: 2) }
     stamp = stamp_box(tab, x, y)
     expect stamp.width >= 60.0 and is_within(sea, stamp)
-    (left, top) = (stamp.x + 30.0 - sea.x, stamp.y + 30.0 - sea.y)
-    if by_touch {
-      tab.finger_down(css(".sea"), left, top)
-      tab.finger_up()
-    } else {
-      tab.point_at(css(".sea"), left, top)
-      tab.pointer_down()
-      tab.pointer_up()
-    }
-
-    push(tab, "Show all", 1, by_touch: by_touch)
+    pointer.press(tab, (stamp.x + 30.0 - sea.x, stamp.y + 30.0 - sea.y))
+    pointer.release(tab)
+    pointer.push(tab, "Show all")
     expect view_of(tab) == whole and scales(tab) == "1 stamp: {cents}¢"
     expect tab.attribute(css(".loose .stamp"), "transform") == "translate({x * 100}.0 {y * 100}.0)"
-    push(tab, "Mend", 1, by_touch: by_touch)
+    pointer.push(tab, "Mend")
   }
 }
 
 test "the keyboard can zoom in, and the view follows its cursor to each corner of the sea" {
   set_time_limit(2m)
-  tab = full_sea_on_a_phone()
+  tab = open_phone(:mouse, saved: meadows(108))
   (whole, sea) = (view_of(tab), tab.bounding_box(css(".sea")))
   press_all(tab, "plus plus right")
   var x = 4, y = 3  // This is the first stamp in view.
@@ -122,7 +98,7 @@ test "+ zooms in when it's typed with Shift, as the help says" {
 }
 
 test "the view keeps still while the cursor is well inside it" {
-  tab = full_sea_on_a_phone()
+  tab = open_phone(:mouse, saved: meadows(108))
   press_all(tab, "plus plus")
   put = view_of(tab)
   press_all(tab, "right right down")
@@ -217,9 +193,9 @@ test "a reload or a fresh start shows the whole country, and a look at the album
 test "zooming in stops at a limit, and zooming out stops at the whole country" {
   tab = open_tab("/")
   whole = view_of(tab)
-  push(tab, "Zoom in", 3)
+  Pointer.mouse.push(tab, "Zoom in", times: 3)
   expect tab.attribute("Zoom in", "aria-disabled") == "true" and tab.is_enabled("Look west")
-  push(tab, "Zoom out", 2)
+  Pointer.mouse.push(tab, "Zoom out", times: 2)
   expect view_of(tab) != whole
   tab.click("Zoom out")
   expect view_of(tab) == whole and tab.is_disabled("Look west")

@@ -1,14 +1,14 @@
 // Picking a square, paying and backing out.
-import json
-import test_tabs { BrowserTab, css, open_blank_tab, open_tab, wait }
+import test_tabs { BrowserTab, css, open_tab, wait }
 import ./rules/game { Game }
 import ./rules/grid { all_spots }
 import ./rules/helpers { game_with, game_with_15_cents, meadow }
 import ./rules/stamp { Placed }
 import ./views/words
+import ./devices { Pointer, is_within, open_phone, phone_window }
 import ./steps {
-  click_spots, design_for, map, open_saved, pocket, press_all, purse, saved_game, scales,
-  stamps_on_map, trace_through,
+  choose_river, click_spots, design_for, mail_to_pip, map, open_saved, pocket, press_all, purse,
+  saved_game, scales, stamps_on_map, trace_through, whereabouts,
 }
 
 with test_tabs
@@ -94,13 +94,13 @@ test "an ordered stamp joins a traced piece, or fastens it if it bridges the tea
 
 test "an order puts back the stamp in hand, and picking one up or making a move ends the order" {
   tab = open_tab("/")
-  steps.choose_river(tab)
+  choose_river(tab)
   press_all(tab, "1 o")
   expect tab.count(css(".pocket[aria-pressed=true]")) == 0 and tab.count(css(".offer")) == 13
   tab.click(pocket(1))
   expect tab.is_visible("Order a stamp") and tab.count(css(".offer")) == 6
   tab.press("o")
-  tab.click(steps.mail_to_pip)
+  tab.click(mail_to_pip)
   expect tab.is_visible("Order a stamp") and tab.count(css(".offer")) == 0
 }
 
@@ -111,19 +111,6 @@ test "a double click on Pay buys one stamp" {
   expect purse(tab) == "4¢" and stamps_on_map(tab) == 6
 }
 
-fn phone_with_15_cents(has_touch_screen: Bool) -> BrowserTab {
-  tab = open_blank_tab()
-  if has_touch_screen { tab.add_touch_screen() }
-  tab.store(:local, "game", json.encode(game_with_15_cents()))
-  tab.visit("/")
-  tab.resize(360, 700)
-  tab
-}
-
-fn push(tab: BrowserTab, target: Str, by_touch: Bool) {
-  if by_touch { tab.tap(target) } else { tab.click(target) }
-}
-
 fn ordered_stamp(tab: BrowserTab) -> Text {
   placed = saved_game(tab).country.stamps.last() else panic("the country is empty")
   "({placed.spot.x}, {placed.spot.y}) {words.stamp_summary(placed.stamp)}"
@@ -131,39 +118,36 @@ fn ordered_stamp(tab: BrowserTab) -> Text {
 
 test "a finger or a mouse can order on a phone, zoomed or not, and all of the form is in sight" {
   set_time_limit(2m)
-  (by_touch, is_zoomed) = (each(true, false), each(true, false))
-  tab = phone_with_15_cents(by_touch)
+  (pointer, is_zoomed) = (each(Pointer.finger, Pointer.mouse), each(true, false))
+  tab = open_phone(pointer, saved: game_with_15_cents())
   sea = tab.bounding_box(css(".sea"))
-  push(tab, "Order a stamp", by_touch)
+  pointer.push(tab, "Order a stamp")
   if is_zoomed {
-    for label in ["Zoom in", "Look east"] { push(tab, label, by_touch) }
+    for label in ["Zoom in", "Look east"] { pointer.push(tab, label) }
   }
 
   view = tab.attribute(map, "viewBox")
-  push(tab, css(`.offer[transform="translate(700.0 500.0)"]`), by_touch)
+  pointer.push(tab, css(`.offer[transform="translate(700.0 500.0)"]`))
   for box in tab.bounding_boxes(css(".proof, .bill, .designer label, .designer button")) {
-    expect box.x >= 0.0
-      and box.x + box.width <= 360.0
-      and box.y >= 0.0
-      and box.y + box.height <= 700.0
+    expect is_within(phone_window, box)
   }
 
   expect not tab.overflows_horizontally(css("html, .choices, .landmark"))
   expect tab.bounding_box(css(".sea")) == sea
-  push(tab, css(".landmark", text: "sailboat"), by_touch)
-  push(tab, "Pay 14¢", by_touch)
+  pointer.push(tab, css(".landmark", text: "sailboat"))
+  pointer.push(tab, "Pay 14¢")
   expect ordered_stamp(tab) == "(7, 5) 1¢ sailboat, lake to the northwest"
   expect not is_zoomed or tab.attribute(map, "viewBox") == view
 }
 
 test "the keyboard alone can order, zoomed or not" {
   set_time_limit(2m)
-  tab = phone_with_15_cents(false)
+  tab = open_phone(:mouse, saved: game_with_15_cents())
   tab.press_in("Order a stamp", "enter")
   press_all(tab, "right")
   if each(true, false) { press_all(tab, "plus plus") }
   press_all(tab, "right right down down")
-  expect steps.whereabouts(tab) == "Column 8, row 6: sea, where a stamp can be ordered"
+  expect whereabouts(tab) == "Column 8, row 6: sea, where a stamp can be ordered"
 
   // These are the face value, the east and south sides, the southeast corner and the landmark.
   press_all(tab, "enter down tab down tab tab down down down tab down tab tab")

@@ -1,5 +1,6 @@
 // What the pointer and the keyboard can get at, as the page is really laid out.
-import test_tabs { BoundingBox, BrowserTab, becomes_true, css, open_tab, wait }
+import test_tabs { BoundingBox, becomes_true, css, open_tab, wait }
+import ./devices { is_within, open_phone, window }
 import ./steps { click_spots, pocket, press_all, scales, stamps_on_map, trace_through }
 
 with test_tabs
@@ -42,20 +43,13 @@ test "each button beside the scales keeps its place, whatever piece is on them" 
   }
 }
 
-fn is_in_window(box: BoundingBox, width: Int, height: Int) -> Bool {
-  box.x >= 0.0
-    and box.y >= 0.0
-    and box.x + box.width <= F64(width)
-    and box.y + box.height <= F64(height)
-}
-
 test "the keyboard can scroll to the third letter in a narrow window" {
   tab = open_tab("/")
   tab.resize(800, 700)
   tab.press_in(pocket(5), "tab")
   expect tab.is_focused("Order a stamp")
   press_all(tab, "tab right right right")
-  expect becomes_true(2s, () => is_in_window(tab.bounding_box(css("#letter-2")), 800, 700))
+  expect becomes_true(2s, () => is_within(window(800, 700), tab.bounding_box(css("#letter-2"))))
 }
 
 test "Tab and the arrow keys bring every letter into view, in any window" {
@@ -72,7 +66,7 @@ test "Tab and the arrow keys bring every letter into view, in any window" {
     for _ in 0..3 {
       wait(500ms)
       for i, letter in tab.bounding_boxes(css(".letters article")) {
-        if is_in_window(letter, width, height) { seen.add(i) }
+        if is_within(window(width, height), letter) { seen.add(i) }
       }
 
       tab.press("right")
@@ -83,8 +77,7 @@ test "Tab and the arrow keys bring every letter into view, in any window" {
 }
 
 test "a stamp can be stuck under the notice that a piece was sent home" {
-  tab = open_tab("/")
-  tab.resize(360, 700)
+  tab = open_phone(:mouse)
   click_spots(tab, [(5, 5)])
   tab.click("Send home")
   tab.click(pocket(1))

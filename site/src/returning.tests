@@ -1,13 +1,13 @@
 // Bringing back a piece that was sent home.
-import json
-import test_tabs { BrowserTab, css, open_blank_tab, open_tab, wait }
+import test_tabs { BrowserTab, css, open_tab, wait }
 import ./rules/game { Game }
 import ./rules/grid { all_spots }
 import ./rules/helpers { game_with, meadow, spot }
 import ./rules/stamp { Placed }
+import ./devices { Pointer, is_within, open_phone, phone_window }
 import ./steps {
-  choose_river, click_spots, mail_and_return, mail_to_pip, map, open_saved, pocket, purse,
-  saved_game, send_home, stamps_on_map,
+  choose_river, click_spots, design_for, mail_and_return, mail_to_pip, map, open_saved, pocket,
+  purse, saved_game, send_home, stamps_on_map,
 }
 
 with test_tabs
@@ -123,7 +123,7 @@ test "a piece that can't come back says why, until what's in its way has gone" {
   send_home(tab, [(7, 4)])
   send_home(tab, top_row)
   send_home(tab, [(4, 4), (4, 5), (5, 5)])
-  steps.design_for(tab, 7, 5)
+  design_for(tab, 7, 5)
   tab.type("northeast corner", "town")
   tab.click("Pay 11¢")
   tab.click(pocket(2))
@@ -158,20 +158,9 @@ test "the pieces in an older save have their buttons" {
   expect tab.texts(buttons) == ["Bring back for 0¢", "Bring back for 6¢", "Bring back for 11¢"]
 }
 
-// Opens the game on a phone, once its whole country has gone home.
-fn phone_with_all_sent_home(take playing: Game, has_touch_screen: Bool) -> BrowserTab {
+fn all_sent_home(take playing: Game) -> Game {
   playing.mail(all_spots, :home)
-  tab = open_blank_tab()
-  if has_touch_screen { tab.add_touch_screen() }
-  tab.store(:local, "game", json.encode(playing))
-  tab.visit("/")
-  tab.resize(360, 700)
-  tab
-}
-
-fn is_in_sight(tab: BrowserTab, target: Str) -> Bool {
-  box = tab.bounding_box(target)
-  0.0 <= box.x <= 360.0 - box.width and 0.0 <= box.y <= 700.0 - box.height
+  playing
 }
 
 fn tab_to(tab: BrowserTab, target: Str) {
@@ -182,27 +171,25 @@ fn tab_to(tab: BrowserTab, target: Str) {
   expect tab.is_focused(target)
 }
 
-type Device = finger | mouse | keyboard
-
 test "a finger, a mouse or the keyboard can bring the whole island back on a phone, into sight" {
   set_time_limit(2m)
-  device = Device.all[each(0..3)]
-  tab = phone_with_all_sent_home(Game(1), device == :finger)
+  (pointer, by_keyboard) =
+    each((Pointer.finger, false), (Pointer.mouse, false), (Pointer.mouse, true))
+  tab = open_phone(pointer, saved: all_sent_home(Game(1)))
   expect purse(tab) == "25¢" and stamps_on_map(tab) == 0
-  match device {
-    :finger => for target in ["Album", buttons] { tab.tap(target) }
-    :mouse => for target in ["Album", buttons] { tab.click(target) }
-    :keyboard => {
-      tab_to(tab, "Country")
-      tab.press("right")
-      tab_to(tab, buttons)
-      expect is_in_sight(tab, buttons)
-      tab.press("enter")
-    }
+  if by_keyboard {
+    tab_to(tab, "Country")
+    tab.press("right")
+    tab_to(tab, buttons)
+    expect is_within(phone_window, tab.bounding_box(buttons))
+    tab.press("enter")
+  } else {
+    for target in ["Album", buttons] { pointer.push(tab, target) }
   }
 
   expect shows_opening_island(tab) and purse(tab) == "0¢"
-  expect tab.is_focused(map) and is_in_sight(tab, map) and is_in_sight(tab, "Album")
+  expect tab.is_focused(map)
+  for target in [map, "Album"] { expect is_within(phone_window, tab.bounding_box(target)) }
   tab.press("ctrl+z")
   expect purse(tab) == "25¢"
 }
@@ -213,11 +200,14 @@ fn full_sea() -> Game {
 
 test "a piece as large as the sea fits a phone's album, and comes back" {
   set_time_limit(2m)
-  tab = phone_with_all_sent_home(full_sea(), true)
+  tab = open_phone(:finger, saved: all_sent_home(full_sea()))
   tab.tap("Album")
   tab.focus(buttons)
   expect not tab.overflows_horizontally(css("html, .album, .keepsakes"))
-  expect is_in_sight(tab, buttons) and is_in_sight(tab, css(".keepsakes .specimen"))
+  for target in [buttons, css(".keepsakes .specimen")] {
+    expect is_within(phone_window, tab.bounding_box(target))
+  }
+
   tab.tap(buttons)
   expect stamps_on_map(tab) == 108 and purse(tab) == "0¢"
 }

@@ -8,7 +8,7 @@ import ./rules/order { fitted, price }
 import ./rules/printer { draft_at }
 import ./rules/stamp { Placed, Stamp }
 import ./steps {
-  click_spots, design_for, map, purse, open_saved, press_all, saved_game, stamps_on_map,
+  click_spots, design_for, map, open_saved, press_all, purse, saved_game, stamps_on_map,
   trace_through,
 }
 

@@ -1,5 +1,6 @@
 // Getting about a page that's larger than its window.
-import test_tabs { BoundingBox, BrowserTab, css, open_blank_tab, open_tab, wait }
+import test_tabs { BoundingBox, BrowserTab, css, open_tab, wait }
+import ./devices { open_phone }
 import ./steps { mail_to_pip, map, scales }
 
 with test_tabs
@@ -7,21 +8,19 @@ with test_tabs
 // What a finger should have to scroll by, in pixels each way.
 const fingertip = 44.0
 
-type Phone { tab: BrowserTab, width: F64, height: F64 }
+// A tab whose window's size is known, so that a finger can keep inside it.
+type Screen { tab: BrowserTab, width: F64, height: F64 }
 
-fn Phone.new(width: Int, height: Int) -> Phone {
-  tab = open_blank_tab()
-  tab.add_touch_screen()
-  tab.visit("/")
+fn resized(tab: BrowserTab, width: Int, height: Int) -> Screen {
   tab.resize(width, height)
-  Phone { tab, width: F64(width), height: F64(height) }
+  Screen { tab, width: F64(width), height: F64(height) }
 }
 
 // A finger on one of these drags, and doesn't scroll.
-fn Phone.drag_areas(self) -> List<BoundingBox> { @tab.bounding_boxes(css("#map, .pocket")) }
+fn Screen.drag_areas(self) -> List<BoundingBox> { @tab.bounding_boxes(css("#map, .pocket")) }
 
 // The squares along either side of the window, from the top down, that have room for a finger.
-fn Phone.fingerholds(self, drag_areas: [BoundingBox]) -> List<BoundingBox> {
+fn Screen.fingerholds(self, drag_areas: [BoundingBox]) -> List<BoundingBox> {
   var found = List<BoundingBox>()
   for y in 0..=(@height - fingertip).to_int_clamped(0, 9999) {
     for x in [0.0, @width - fingertip] {
@@ -34,7 +33,7 @@ fn Phone.fingerholds(self, drag_areas: [BoundingBox]) -> List<BoundingBox> {
 }
 
 // Slides a finger up or down by as much of `distance` as the window has room for.
-fn Phone.swipe(self, distance: F64) {
+fn Screen.swipe(self, distance: F64) {
   holds = @fingerholds(@drag_areas())
   expect not holds.is_empty()
   hold = holds[if distance < 0.0 { holds.size - 1 } else { 0 }]
@@ -44,9 +43,9 @@ fn Phone.swipe(self, distance: F64) {
   @tab.finger_up()
 }
 
-fn Phone.page(self) -> BoundingBox { @tab.bounding_box(css("html")) }
+fn Screen.page(self) -> BoundingBox { @tab.bounding_box(css("html")) }
 
-fn Phone.swipe_to(self, target: Str) {
+fn Screen.swipe_to(self, target: Str) {
   for _ in 0..20 {
     box = @tab.bounding_box(target)
     if 0.0 <= box.y <= @height - box.height { return }
@@ -57,7 +56,7 @@ fn Phone.swipe_to(self, target: Str) {
   panic("swiping didn't bring {target} into sight")
 }
 
-fn Phone.swipe_and_tap(self, target: Str) {
+fn Screen.swipe_and_tap(self, target: Str) {
   @swipe_to(target)
   @tab.tap(target)
   wait(1s)
@@ -66,8 +65,8 @@ fn Phone.swipe_and_tap(self, target: Str) {
 test "on a phone on its side, swipes lead from the map to all the rest, and Pip can be answered" {
   set_time_limit(2m)
   (width, height) = [(740, 280), (568, 260), (844, 340)][each(0..3)]
-  phone = Phone(width, height)
-  tab = phone.tab
+  tab = open_phone(:finger)
+  screen = resized(tab, width, height)
   for is_reloaded in [true, false] {
     for target in ["Order a stamp", css(`.offer[transform="translate(700.0 500.0)"]`), "Back out"] {
       tab.tap(target)
@@ -76,19 +75,19 @@ test "on a phone on its side, swipes lead from the map to all the rest, and Pip 
 
     if is_reloaded { tab.reload() }
     for target in ["Album", css(".tray"), css("#letter-0 h2"), css("#letter-0 footer")] {
-      phone.swipe_to(target)
+      screen.swipe_to(target)
     }
   }
 
-  for target in ["Order a stamp", "Back out"] { phone.swipe_and_tap(target) }
-  phone.swipe_to(map)
-  before = phone.page()
+  for target in ["Order a stamp", "Back out"] { screen.swipe_and_tap(target) }
+  screen.swipe_to(map)
+  before = screen.page()
   tab.finger_down(map, 300.0, 400.0)
   tab.finger_move(map, 500.0, 400.0)
   tab.finger_move(map, 500.0, 600.0)
   tab.finger_up()
-  expect scales(tab) == "3 stamps: 1 + 4 + 2 = 7¢" and phone.page() == before
-  phone.swipe_and_tap(mail_to_pip)
+  expect scales(tab) == "3 stamps: 1 + 4 + 2 = 7¢" and screen.page() == before
+  screen.swipe_and_tap(mail_to_pip)
   tab.tap("Back to the country")
   expect tab.texts(css("#score")) == ["★ 3 of 54"]
 }
@@ -99,15 +98,14 @@ const heights = [260, 300, 340, 380, 420, 560, 800]
 
 test "wherever the page is scrolled, in any window, a finger has room to scroll it" {
   set_time_limit(2m)
-  tab = Phone(320, 260).tab
+  tab = open_phone(:finger)
   for width in widths {
     for height in heights {
-      tab.resize(width, height)
-      phone = Phone { tab, width: F64(width), height: F64(height) }
-      (page, areas) = (phone.page(), phone.drag_areas())
-      for scrolled in 0..=(page.height - phone.height).to_int_clamped(0, 9999) by 2 {
+      screen = resized(tab, width, height)
+      (page, areas) = (screen.page(), screen.drag_areas())
+      for scrolled in 0..=(page.height - screen.height).to_int_clamped(0, 9999) by 2 {
         moved = areas.map(area => BoundingBox { ..area, y: area.y - page.y - F64(scrolled) })
-        has_room = not phone.fingerholds(moved).is_empty()
+        has_room = not screen.fingerholds(moved).is_empty()
         expect (width, height, scrolled, has_room) == (width, height, scrolled, true)
       }
     }
@@ -116,13 +114,13 @@ test "wherever the page is scrolled, in any window, a finger has room to scroll 
 
 test "swipes lead to the foot of the page and back, in the shortest window of each layout" {
   set_time_limit(2m)
-  phone = Phone([320, 701, 901][each(0..3)], 260)
-  for target in [css(".tray"), css("#letter-0 footer"), "Album"] { phone.swipe_to(target) }
+  screen = resized(open_phone(:finger), [320, 701, 901][each(0..3)], 260)
+  for target in [css(".tray"), css("#letter-0 footer"), "Album"] { screen.swipe_to(target) }
 }
 
 test "a finger has room to scroll to all of the order form, in any window" {
   set_time_limit(2m)
-  tab = Phone(360, 700).tab
+  tab = open_phone(:finger)
   tab.tap("Order a stamp")
   tab.tap(css(`.offer[transform="translate(700.0 500.0)"]`))
   for width in widths {

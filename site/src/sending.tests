@@ -2,7 +2,9 @@ import test_tabs { css, open_tab, wait }
 import ./rules/helpers { game_with }
 import ./rules/robot
 import ./rules/sketch { sketch }
-import ./steps { choose_river, click_spots, launch_sailboat, mail_to_pip, pocket, stamps_on_map }
+import ./steps {
+  choose_river, click_spots, launch_sailboat, mail_to_pip, open_saved, pocket, stamps_on_map,
+}
 
 with test_tabs
 
@@ -61,7 +63,7 @@ test "Amara and Luis's lines are all ticked only once both stations are on a lon
     # 4s# 3s# 1 # 1 # 1 #
     .   .   .   .   .   .
     """)
-  tab = steps.open_saved(game_with(lines, answered: 11))
+  tab = open_saved(game_with(lines, answered: 11))
   expect tab.has_text(css("#letter-11 .message"), "Please send us two stations on one line.")
   click_spots(tab, [(0, 0), (1, 0), (2, 0), (3, 0), (4, 0), (0, 1), (1, 1)])
   expect tab.texts(css("#letter-11 .met")) == ["One railway through 5 stamps"]
@@ -105,7 +107,7 @@ test "the last answer completes the album" {
   set_time_limit(2m)
   var nearly = robot.played(6, 17)
   answer = robot.play_to_answer(edit nearly)
-  tab = steps.open_saved(nearly)
+  tab = open_saved(nearly)
   click_spots(tab, answer.piece.map(spot => (Int(spot.x), Int(spot.y))))
   tab.click(css(".ready button"))
   wait(1s)
@@ -120,7 +122,7 @@ test "a second answer to a letter isn't another finale" {
   set_time_limit(2m)
   var finished = robot.played(6, 18)
   answer = robot.play_to_answer(edit finished)
-  tab = steps.open_saved(finished)
+  tab = open_saved(finished)
   click_spots(tab, answer.piece.map(spot => (Int(spot.x), Int(spot.y))))
   :collector(number) = answer.to else panic("the robot answers only collectors")
   tab.click(css("#letter-{number} button"))

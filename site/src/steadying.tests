@@ -1,65 +1,42 @@
 // The map keeps still under a press.
-import test_tabs { BrowserTab, css, open_blank_tab, wait }
+import test_tabs { BrowserTab, css, wait }
 import ./rules/game { Game }
 import ./rules/helpers { spot }
-import ./steps { click_spots, map, open_saved, pocket, saved_land, scales, view_of }
+import ./devices { Pointer, open_phone }
+import ./steps { click_spots, open_saved, pocket, saved_land, scales, view_of }
 
 with test_tabs
 
 const windmill = pocket(4)
 
 // With these five stamps sent home, the windmill fits no shore.
-fn open_with_stray(by_touch: Bool) -> BrowserTab {
+fn game_with_stray() -> Game {
   var playing = Game(1)
   for (x, y) in [(5, 3), (3, 4), (4, 5), (6, 5), (7, 4)] { playing.mail([spot(x, y)], :home) }
-  tab = open_saved(playing)
-  if by_touch { tab.resize(360, 700) }
-  tab
+  playing
 }
 
-// A finger or a mouse, which moves over the glass and knows nothing of what the map does under it.
-type Hand { tab: BrowserTab, by_touch: Bool }
-
 // Where a point of the sea is now, in pixels from the map's corner. It's measured in stamps.
-fn Hand.aim(self, x: F64, y: F64) -> (F64, F64) {
-  sea = @tab.bounding_box(css(".sea"))
-  edge = @tab.bounding_box(css(".chart-edge"))
+fn aim(tab: BrowserTab, x: F64, y: F64) -> (F64, F64) {
+  sea = tab.bounding_box(css(".sea"))
+  edge = tab.bounding_box(css(".chart-edge"))
   stamp = edge.width / 12.4  // The chart's edge lies a fifth of a stamp outside the sea.
   (edge.x - sea.x + (x + 0.2) * stamp, edge.y - sea.y + (y + 0.2) * stamp)
 }
 
-fn Hand.press(self, at: (F64, F64)) {
-  if @by_touch { return @tab.finger_down(css(".sea"), at.0, at.1) }
-  @tab.point_at(css(".sea"), at.0, at.1)
-  @tab.pointer_down()
-}
-
-fn Hand.slide(self, from: (F64, F64), to: (F64, F64), time: Duration) {
-  for step in 1..=5 {
-    wait(time / 5)
-    share = F64(step) / 5.0
-    (x, y) = (from.0 + (to.0 - from.0) * share, from.1 + (to.1 - from.1) * share)
-    if @by_touch { @tab.finger_move(css(".sea"), x, y) } else { @tab.point_at(css(".sea"), x, y) }
-  }
-}
-
-fn Hand.release(self) {
-  if @by_touch { @tab.finger_up() } else { @tab.pointer_up() }
-}
-
 test "a tear that's begun with a stray in hand frees what it was aimed at, however slow it is" {
   set_time_limit(2m)
-  by_touch = each(false, true)
-  tab = open_with_stray(by_touch)
-  (hand, framed) = (Hand { tab, by_touch }, view_of(tab))
+  (pointer, saved) = (each(Pointer.mouse, Pointer.finger), game_with_stray())
+  tab = if pointer == :finger { open_phone(pointer, saved: saved) } else { open_saved(saved) }
+  framed = view_of(tab)
   for time in [500ms, 100ms, 2s] {
     tab.click(windmill)
     wait(1s)
     expect view_of(tab) != framed and scales(tab).starts_with("This stamp fits no shore")
-    (from, to) = (hand.aim(4.0, 4.0), hand.aim(5.0, 4.0))
-    hand.press(from)
-    hand.slide(from, to, time)
-    hand.release()
+    (from, to) = (aim(tab, 4.0, 4.0), aim(tab, 5.0, 4.0))
+    pointer.press(tab, from)
+    pointer.slide(tab, from, to, time)
+    pointer.release(tab)
     expect scales(tab) == "2 stamps: 3 + 1 = 4¢"
     expect tab.attribute(windmill, "aria-pressed") == "false"
     wait(1s)
@@ -97,15 +74,18 @@ fn set_off(tab: BrowserTab, cause: Cause) {
 test "whatever has set the view moving, it keeps still from press to release, and then goes on" {
   set_time_limit(2m)
   (cause, slides) = (Cause.all[each(0..6)], each(false, true))
-  tab = open_with_stray(false)
-  hand = Hand { tab, by_touch: slides }
+  tab = open_saved(game_with_stray())
+  pointer: Pointer = if slides { :finger } else { :mouse }
   set_off(tab, cause)
   wait(100ms)
-  (from, to) = (hand.aim(5.5, 4.5), hand.aim(5.5, 5.5))
-  hand.press(from)
+  (from, to) = (aim(tab, 5.5, 4.5), aim(tab, 5.5, 5.5))
+  pointer.press(tab, from)
   pressed = view_of(tab)
-  always(() => view_of(tab) == pressed, () => hand.slide(from, if slides { to } else { from }, 1s))
-  hand.release()
+  always(
+    () => view_of(tab) == pressed,
+    () => pointer.slide(tab, from, if slides { to } else { from }, 1s),
+  )
+  pointer.release(tab)
   wait(1s)
   followed = view_of(tab)
   tab.reload()
@@ -113,32 +93,28 @@ test "whatever has set the view moving, it keeps still from press to release, an
 }
 
 test "a stray that's dragged from the tray lands under the finger, once the whole sea is shown" {
-  tab = open_with_stray(true)
-  (hand, framed) = (Hand { tab, by_touch: true }, view_of(tab))
+  tab = open_phone(:finger, saved: game_with_stray())
+  framed = view_of(tab)
   tab.finger_down(windmill, 20.0, 20.0)
   tab.finger_move(css(".sea"), 50.0, 50.0)
   wait(1s)
   expect view_of(tab) != framed
-  (low, high) = (hand.aim(1.0, 1.0), hand.aim(2.0, 2.0))
+  (low, high) = (aim(tab, 1.0, 1.0), aim(tab, 2.0, 2.0))
   expect low.0 < 50.0 < high.0 and low.1 < 50.0 < high.1
   expect tab.attribute(css(".preview .stamp"), "transform") == "translate(100.0 100.0)"
-  hand.release()
+  tab.finger_up()
   expect saved_land(tab).has((1, 1))
 }
 
 test "the map keeps its place at the foot of a phone's page, though a tear shortens the letters" {
-  tab = open_blank_tab()
-  tab.add_touch_screen()
-  tab.visit("/")
-  tab.resize(360, 700)
+  tab = open_phone(:finger)
   tab.scroll_by(css(".scales"), 0.0, 1000.0)
   wait(1s)
   (sea, page) = (tab.bounding_box(css(".sea")), tab.bounding_box(css("html")))
   expect (page.y + page.height - 700.0).abs() < 1.0
 
   // A step that was aimed at the map itself would scroll all of it into view.
-  hand = Hand { tab, by_touch: true }
-  for i, (x, y) in [hand.aim(6.0, 6.0), hand.aim(6.0, 5.0), hand.aim(7.0, 5.0)] {
+  for i, (x, y) in [aim(tab, 6.0, 6.0), aim(tab, 6.0, 5.0), aim(tab, 7.0, 5.0)] {
     down = y + sea.y - page.y
     if i == 0 {
       tab.finger_down(css("html"), x, down)

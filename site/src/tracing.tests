@@ -1,6 +1,6 @@
 import test_tabs { css, open_tab, wait }
 import ./steps {
-  choose_river, click_spots, map, pocket, press_all, scales, stamps_on_map, trace_through,
+  choose_river, click_spots, map, pocket, point_to, press_all, scales, stamps_on_map, trace_through,
   whereabouts,
 }
 
@@ -114,9 +114,9 @@ test "a loop round nine stamps and one round the middle stamp free the ring, in 
   tab = open_tab("/")
   trace_through(tab, each(outer_first, inner_first))
   expect scales(tab) == "8 stamps: 1 + 2 + 1 + 4 + 2 + 2 + 5 + 1 = 18¢"
-  steps.point_to(tab, 5.5, 4.5)
+  point_to(tab, 5.5, 4.5)
   expect whereabouts(tab).starts_with("Column 6, row 5")
     and not whereabouts(tab).ends_with("inside the tear")
-  steps.point_to(tab, 5.5, 3.5)
+  point_to(tab, 5.5, 3.5)
   expect whereabouts(tab).ends_with("inside the tear")
 }
