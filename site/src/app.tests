@@ -1,8 +1,9 @@
 import test_tabs { css, open_tab, wait }
 import ./devices { open_phone }
 import ./steps {
-  choose_river, click_spots, launch_sailboat, mail_and_return, mail_to_pip, pocket, press_all,
-  saved_game, scales, stamps_on_map, trace_through, whereabouts,
+  choose_river, click_spots, mail_and_return, mail_to_pip, open_saved_text, pocket, press_all,
+  saved_game, scales, send_home, stamps_on_map, stick_sailboat, stick_sailboat_by_keys,
+  trace_through, whereabouts,
 }
 
 with test_tabs
@@ -37,9 +38,8 @@ test "the album holds every stamp that has left the country" {
   tab = open_tab("/")
   choose_river(tab)
   mail_and_return(tab, mail_to_pip)
-  tab.click(pocket(1))
-  click_spots(tab, [(7, 5), (5, 5)])
-  tab.click("Send home")
+  stick_sailboat(tab)
+  send_home(tab, [(5, 5)], then_wait: 0s)
   tab.reload()
   expect stamps_on_map(tab) == 9
   tab.click("Album")
@@ -64,7 +64,7 @@ test "the whole country can be mailed away, and begun again from one stamp" {
 
 test "starting over asks first, and can't be undone" {
   tab = open_tab("/")
-  launch_sailboat(tab)
+  stick_sailboat_by_keys(tab)
   tab.click("Album")
   tab.click("Found a new country")
   tab.click("Cancel")
@@ -90,7 +90,7 @@ test "the shortcuts do what the help says" {
 
 test "the shortcuts are off behind the help and the album" {
   tab = open_tab("/")
-  launch_sailboat(tab)
+  stick_sailboat_by_keys(tab)
   for (open, close) in [("How to play", "Close"), ("Album", "Country")] {
     tab.click(open)
     tab.press("ctrl+z")
@@ -100,11 +100,9 @@ test "the shortcuts are off behind the help and the album" {
 }
 
 test "a save that can't be read is replaced by a new country, and the page says so" {
-  tab = open_tab("/")
-  tab.store(:local, "game", "torn to shreds")
-  tab.reload()
+  tab = open_saved_text("torn to shreds")
   expect stamps_on_map(tab) == 12 and scales(tab).contains("couldn't be read")
-  launch_sailboat(tab)
+  stick_sailboat_by_keys(tab)
   expect stamps_on_map(tab) == 13 and not scales(tab).contains("couldn't be read")
 }
 
@@ -118,7 +116,7 @@ test "play goes on when nothing can be saved" {
 
 test "moves that couldn't be saved are saved with the next, once there's room" {
   tab = open_tab("/")
-  launch_sailboat(tab)
+  stick_sailboat_by_keys(tab)
   tab.set_storage_full(true)
   press_all(tab, "up up 2 enter down right 4 enter ctrl+z")
   expect stamps_on_map(tab) == 14 and saved_game(tab).country.stamps.size == 13

@@ -5,17 +5,11 @@ import ./rules/game { Game }
 import ./rules/helpers { game_with }
 import ./devices { open_phone }
 import ./steps {
-  choose_river, click_spots, mail_to_pip, map, pocket, saved_game, scales, stamps_on_map,
+  choose_river, click_spots, mail_to_pip, map, newest_stamp, pocket, scales, stamps_on_map,
+  windmill,
 }
 
 with test_tabs
-
-const windmill = pocket(4)
-
-fn last_stuck(tab: BrowserTab) -> Text {
-  placed = saved_game(tab).country.stamps.last() else panic("the country is empty")
-  "{placed.stamp.landmark?.name else "stamp"} on ({placed.spot.x},{placed.spot.y})"
-}
 
 type Meddling = comes_late | rests_and_slips | rests_and_lifts
 
@@ -37,7 +31,7 @@ test "the windmill is stuck where it's let go, wherever another finger is on the
 
     tab.finger_up()
     if meddling != :rests_and_lifts { tab.finger_up(finger: 2) }
-    expect stamps_on_map(tab) == 13 and last_stuck(tab) == "windmill on (5,2)"
+    expect stamps_on_map(tab) == 13 and newest_stamp(tab) == "(5, 2) 4¢ windmill"
     expect tab.count(css(".loose, .trail")) == 0
     tab.click("Undo")
     wait(1s)
@@ -84,7 +78,7 @@ test "whatever another finger does during a drag, and whenever, the stamp follow
       }
     }
 
-    expect (order, stamps_on_map(tab), last_stuck(tab)) == (order, 13, "windmill on (5,2)")
+    expect (order, stamps_on_map(tab), newest_stamp(tab)) == (order, 13, "(5, 2) 4¢ windmill")
     expect (order, tab.count(css(".loose, .trail, .offer"))) == (order, 0)
     tab.press("ctrl+z")
     wait(500ms)
@@ -104,7 +98,7 @@ test "a finger that outlasts a drag doesn't stick the stamp that's left in hand,
   tab.finger_down(map, 650.0, 650.0)
   expect previewed(tab) == "translate(600.0 600.0)"
   tab.finger_up()
-  expect last_stuck(tab) == "windmill on (6,6)"
+  expect newest_stamp(tab) == "(6, 6) 4¢ windmill"
 }
 
 test "a tear goes on past a touch on the tray, and stops once a stamp is dragged from it" {
@@ -118,7 +112,7 @@ test "a tear goes on past a touch on the tray, and stops once a stamp is dragged
   tab.finger_move(map, 400.0, 400.0, finger: 2)
   tab.finger_up()
   tab.finger_up(finger: 2)
-  expect tab.texts(css(".loose text")) == ["3¢"] and last_stuck(tab) == "windmill on (6,6)"
+  expect tab.texts(css(".loose text")) == ["3¢"] and newest_stamp(tab) == "(6, 6) 4¢ windmill"
 }
 
 test "a stamp lands where it's let go, even if an arrow key is pressed on the way" {
@@ -128,7 +122,7 @@ test "a stamp lands where it's let go, even if an arrow key is pressed on the wa
   tab.press_in(map, "left")
   expect previewed(tab) == "translate(500.0 200.0)"
   tab.finger_up()
-  expect last_stuck(tab) == "windmill on (5,2)"
+  expect newest_stamp(tab) == "(5, 2) 4¢ windmill"
 }
 
 test "however a drag is cut short, the map and the tray work afterward" {

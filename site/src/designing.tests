@@ -1,7 +1,9 @@
 // The choices on the order form, and what paying for them does.
 import test_tabs { BrowserTab, css, open_tab, wait }
 import ./rules/helpers { game_with_15_cents }
-import ./steps { click_spots, design_for, mail_and_return, open_saved, purse, saved_game, scales }
+import ./steps {
+  click_spots, design_for, mail_and_return, open_saved, purse, saved_game, scales, send_home,
+}
 
 with test_tabs
 
@@ -113,8 +115,7 @@ test "a railway rules out the windmill, a crossing gets a bridge, and a lake cle
 
 test "a stamp that touches only a corner fixes it" {
   tab = open_tab("/")
-  click_spots(tab, [(6, 3), (6, 4), (6, 5)])
-  tab.click("Send home")
+  send_home(tab, [(6, 3), (6, 4), (6, 5)])
   expect purse(tab) == "3¢"
   design_for(tab, 6, 5)
   expect ruled_out(tab) == [

@@ -3,8 +3,8 @@ import json
 import test_tabs { css, open_tab }
 import ./rules/helpers { game_with_15_cents }
 import ./steps {
-  choose_river, click_spots, launch_sailboat, mail_and_return, mail_to_pip, purse, scales,
-  stamps_on_map, trace_through,
+  before_the_purse, choose_river, click_spots, mail_and_return, mail_to_pip, open_saved_text, purse,
+  scales, stamps_on_map, stick_sailboat_by_keys, trace_through,
 }
 
 with test_tabs
@@ -27,27 +27,20 @@ test "stars and pieces sent home fill the purse, and the scales say first what h
   expect purse(tab) == "9¢"
 }
 
-// This is in the form that the page saved before it had a purse.
-const before_the_purse: [u8] = embed "before_the_purse.json"
-
 test "an older save with 25 stars, and 1¢, 7¢ and 12¢ sent home, opens with 92¢" {
-  tab = open_tab("/")
-  tab.store(:local, "game", before_the_purse.utf8())
-  tab.reload()
+  tab = open_saved_text(before_the_purse)
   expect tab.is_visible("★ 25 of 54") and purse(tab) == "92¢"
   tab.click("Album")
   expect tab.texts(css(".account dd")) == ["75¢", "17¢", "0¢", "92¢"]
 }
 
 test "a save that has spent more than it earned is set aside" {
-  tab = open_tab("/")
   overdrawn = json.encode(game_with_15_cents()).replace(`"spent":0`, `"spent":16`)
-  tab.store(:local, "game", overdrawn)
-  tab.reload()
+  tab = open_saved_text(overdrawn)
   expect stamps_on_map(tab) == 12
     and purse(tab) == "0¢"
     and scales(tab).contains("couldn't be read")
-  launch_sailboat(tab)
+  stick_sailboat_by_keys(tab)
   expect tab.stored(:local, "game.unread") == overdrawn
 }
 

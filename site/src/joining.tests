@@ -1,19 +1,14 @@
 // Adding a stamp while a traced piece is lifted.
-import test_tabs { BrowserTab, css, open_tab }
+import test_tabs { css, open_tab }
 import ./steps {
-  choose_river, click_spots, design_for, mail_and_return, mail_to_pip, pocket, purse, saved_land,
-  scales, send_home, stamps_on_map, trace_through,
+  choose_river, design_for, mail_and_return, mail_to_pip, purse, saved_land, scales, send_home,
+  stamps_on_map, stick_sailboat, trace_through,
 }
 
 with test_tabs
 
 // Without these, (7,4) is an islet, which a stamp on (7,5) links to the mainland.
 const isthmus = [(6, 3), (6, 4)]
-
-fn stick_sailboat(tab: BrowserTab) {
-  tab.click(pocket(1))
-  click_spots(tab, [(7, 5)])
-}
 
 test "a stamp that's stuck to the piece brings along the islet that it links to it" {
   set_time_limit(2m)

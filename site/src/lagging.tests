@@ -5,7 +5,8 @@ import ./rules/game { Game }
 import ./rules/helpers { game_with_15_cents, spot }
 import ./rules/robot
 import ./steps {
-  design_for, launch_sailboat, mail_to_pip, open_saved, press_all, purse, saved_game, stamps_on_map,
+  click_all, design_for, mail_to_pip, open_saved, press_all, purse, saved_game, stamps_on_map,
+  stick_sailboat_by_keys,
 }
 
 with test_tabs
@@ -16,7 +17,7 @@ fn save_unheard(tab: BrowserTab, newer: Game) {
 
 test "Undo in a tab that has fallen behind keeps the letters that another has answered" {
   tab = open_saved(Game(1))
-  launch_sailboat(tab)
+  stick_sailboat_by_keys(tab)
   save_unheard(tab, robot.played(1, 4))
   tab.click("Undo")
   expect saved_game(tab).unanswered().size == 14
@@ -43,14 +44,14 @@ fn attempt(tab: BrowserTab, move: Move) {
     :mail => tab.click(mail_to_pip)
     :send_home => tab.click("Send home")
     :take_back => tab.click("Undo")
-    :start_over => for label in ["Album", "Found a new country", "Start over"] { tab.click(label) }
+    :start_over => click_all(tab, ["Album", "Found a new country", "Start over"])
   }
 }
 
 test "a move is saved just if it's made on the newest game, and otherwise the tab catches up" {
   set_time_limit(2m)
   tab = open_saved(Game(1))
-  launch_sailboat(tab)
+  stick_sailboat_by_keys(tab)
   press_all(tab, "up left left left left enter right enter down enter")  // This chooses the river.
   shared = saved_game(tab)
   mine = Move.all[each(0..5)]

@@ -2,8 +2,7 @@
 import test_tabs { BoundingBox, BrowserTab, becomes_true, css, open_tab, wait }
 import ./rules/game { Game }
 import ./rules/grid { all_spots }
-import ./rules/helpers { game_with, meadow }
-import ./rules/stamp { Placed }
+import ./rules/helpers { game_with_meadows }
 import ./devices { is_within, window }
 import ./steps { choose_river, mail_and_return, mail_to_pip, open_saved }
 
@@ -51,8 +50,7 @@ test "Page Down moves the album down, End shows its foot and Home shows its head
 
 // Three scenes, and then a sea that has gone home in 18 pieces, which fill several screens.
 fn long_album() -> Game {
-  land = List.filled_by(108, i => Placed { spot: all_spots[i], stamp: meadow(i) })
-  var playing = game_with(land, answered: 3)
+  var playing = game_with_meadows(108, answered: 3)
   for piece in all_spots.chunks(6) { playing.mail(piece, :home) }
   playing
 }

@@ -1,21 +1,14 @@
 // Zooming the map, and moving its view.
 import test_tabs { BoundingBox, BrowserTab, css, open_tab, wait }
 import ./rules/game { Game }
-import ./rules/grid { all_spots }
-import ./rules/helpers { game_with, meadow }
-import ./rules/stamp { Placed }
+import ./rules/helpers { game_with_meadows }
 import ./devices { Pointer, is_within, open_phone }
 import ./steps {
-  click_spots, launch_sailboat, map, open_saved, pocket, press_all, saved_game, scales,
-  stamps_on_map, trace_through, view_of, whereabouts,
+  click_all, click_spots, map, open_saved, pocket, press_all, saved_game, scales, stamps_on_map,
+  stick_sailboat_by_keys, trace_through, view_of, whereabouts,
 }
 
 with test_tabs
-
-// The stamps are numbered in reading order, and their values go round from 1¢ to 9¢.
-fn meadows(count: Int) -> Game {
-  game_with(List.filled_by(count, i => Placed { spot: all_spots[i], stamp: meadow(i) }))
-}
 
 fn stamp_box(tab: BrowserTab, x: Int, y: Int) -> BoundingBox {
   tab.bounding_box(css(".land .stamp[transform='translate({x * 100}.0 {y * 100}.0)'] .meadow"))
@@ -29,7 +22,7 @@ const every_button = [
 test "a finger or a mouse can zoom in on each corner of the sea, and choose its stamp" {
   set_time_limit(2m)
   pointer = each(Pointer.finger, Pointer.mouse)
-  tab = open_phone(pointer, saved: meadows(108))
+  tab = open_phone(pointer, saved: game_with_meadows(108))
   (whole, sea) = (view_of(tab), tab.bounding_box(css(".sea")))
   for (x, y, across, down, cents) in [
     (0, 0, "west", "north", 1),
@@ -53,7 +46,7 @@ test "a finger or a mouse can zoom in on each corner of the sea, and choose its 
 
 test "the keyboard can zoom in, and the view follows its cursor to each corner of the sea" {
   set_time_limit(2m)
-  tab = open_phone(:mouse, saved: meadows(108))
+  tab = open_phone(:mouse, saved: game_with_meadows(108))
   (whole, sea) = (view_of(tab), tab.bounding_box(css(".sea")))
   press_all(tab, "plus plus right")
   var x = 4, y = 3  // This is the first stamp in view.
@@ -98,7 +91,7 @@ test "+ zooms in when it's typed with Shift, as the help says" {
 }
 
 test "the view keeps still while the cursor is well inside it" {
-  tab = open_phone(:mouse, saved: meadows(108))
+  tab = open_phone(:mouse, saved: game_with_meadows(108))
   press_all(tab, "plus plus")
   put = view_of(tab)
   press_all(tab, "right right down")
@@ -118,7 +111,7 @@ test "Enter doesn't choose a stamp that the view has left behind" {
 
 test "half a loop can be carried on from its red dot once the view has moved" {
   tab = open_tab("/")
-  launch_sailboat(tab)
+  stick_sailboat_by_keys(tab)
   before = saved_game(tab)
   trace_through(tab, [(4, 4), (6, 4), (6, 5), (4, 5), (4, 4)])
   expect scales(tab) == "2 stamps: 4 + 1 = 5¢"
@@ -181,9 +174,9 @@ test "sticking, tearing, mailing and Undo leave the view where it was put" {
 test "a reload or a fresh start shows the whole country, and a look at the album doesn't" {
   tab = open_tab("/")
   whole = view_of(tab)
-  for label in ["Zoom in", "Album", "Country"] { tab.click(label) }
+  click_all(tab, ["Zoom in", "Album", "Country"])
   expect view_of(tab) != whole
-  for label in ["Album", "Found a new country", "Start over"] { tab.click(label) }
+  click_all(tab, ["Album", "Found a new country", "Start over"])
   expect view_of(tab) == whole
   tab.click("Zoom in")
   tab.reload()
@@ -216,7 +209,7 @@ test "a finger that rests on the map while the view moves neither tears nor choo
 
 test "no button hides any of the map, in any window" {
   set_time_limit(2m)
-  tab = open_saved(meadows(96))
+  tab = open_saved(game_with_meadows(96))
   tab.click(pocket(1))
   for (width, height) in [(1280, 800), (910, 400), (800, 700), (360, 700)] {
     tab.resize(width, height)

@@ -1,14 +1,12 @@
 // Picking a square, paying and backing out.
 import test_tabs { BrowserTab, css, open_tab, wait }
 import ./rules/game { Game }
-import ./rules/grid { all_spots }
-import ./rules/helpers { game_with, game_with_15_cents, meadow }
-import ./rules/stamp { Placed }
-import ./views/words
+import ./rules/helpers { game_with_15_cents, game_with_meadows }
 import ./devices { Pointer, is_within, open_phone, phone_window }
 import ./steps {
-  choose_river, click_spots, design_for, mail_to_pip, map, open_saved, pocket, press_all, purse,
-  saved_game, scales, stamps_on_map, trace_through, whereabouts,
+  choose_river, click_all, click_spots, design_for, dotted_square, mail_to_pip, map, newest_stamp,
+  open_saved, pocket, press_all, purse, saved_game, scales, stamps_on_map, trace_through, view_of,
+  whereabouts,
 }
 
 with test_tabs
@@ -29,11 +27,7 @@ test "a square that's taken, or touches only at a corner, can't be picked, and t
 
 test "with no country or no room, the page says that there's no square to order for" {
   for (count, reason) in [(0, "With no country"), (108, "The sea is full")] {
-    tab = open_saved(game_with(List.filled_by(count, i => Placed {
-      spot: all_spots[i],
-      stamp: meadow(i),
-    })))
-
+    tab = open_saved(game_with_meadows(count))
     tab.click("Order a stamp")
     expect scales(tab).starts_with(reason) and scales(tab).contains("no square to order for")
     expect tab.count(css(".offer")) == 0
@@ -56,7 +50,7 @@ test "backing out in any way keeps the piece, the purse, the view and what Undo 
   set_time_limit(2m)
   tab = trace_river_with_14_cents()
   tab.click("Zoom in")
-  (before, view) = (saved_game(tab), tab.attribute(map, "viewBox"))
+  (before, view) = (saved_game(tab), view_of(tab))
   for (has_picked, by_key) in [(false, false), (false, true), (true, false), (true, true)] {
     tab.click("Order a stamp")
     trace_through(tab, [(4, 4), (5, 4), (4, 5)])  // This would have torn something else.
@@ -65,7 +59,7 @@ test "backing out in any way keeps the piece, the purse, the view and what Undo 
     if by_key { tab.press("escape") } else { tab.click("Back out") }
     wait(1s)
     expect tab.count(css(".designer, .offer")) == 0 and scales(tab) == "3 stamps: 1 + 4 + 2 = 7¢"
-    expect saved_game(tab) == before and tab.attribute(map, "viewBox") == view
+    expect saved_game(tab) == before and view_of(tab) == view
   }
 
   tab.click("Undo")
@@ -111,11 +105,6 @@ test "a double click on Pay buys one stamp" {
   expect purse(tab) == "4¢" and stamps_on_map(tab) == 6
 }
 
-fn ordered_stamp(tab: BrowserTab) -> Text {
-  placed = saved_game(tab).country.stamps.last() else panic("the country is empty")
-  "({placed.spot.x}, {placed.spot.y}) {words.stamp_summary(placed.stamp)}"
-}
-
 test "a finger or a mouse can order on a phone, zoomed or not, and all of the form is in sight" {
   set_time_limit(2m)
   (pointer, is_zoomed) = (each(Pointer.finger, Pointer.mouse), each(true, false))
@@ -126,8 +115,8 @@ test "a finger or a mouse can order on a phone, zoomed or not, and all of the fo
     for label in ["Zoom in", "Look east"] { pointer.push(tab, label) }
   }
 
-  view = tab.attribute(map, "viewBox")
-  pointer.push(tab, css(`.offer[transform="translate(700.0 500.0)"]`))
+  view = view_of(tab)
+  pointer.push(tab, dotted_square(7, 5))
   for box in tab.bounding_boxes(css(".proof, .bill, .designer label, .designer button")) {
     expect is_within(phone_window, box)
   }
@@ -136,8 +125,8 @@ test "a finger or a mouse can order on a phone, zoomed or not, and all of the fo
   expect tab.bounding_box(css(".sea")) == sea
   pointer.push(tab, css(".landmark", text: "sailboat"))
   pointer.push(tab, "Pay 14¢")
-  expect ordered_stamp(tab) == "(7, 5) 1¢ sailboat, lake to the northwest"
-  expect not is_zoomed or tab.attribute(map, "viewBox") == view
+  expect newest_stamp(tab) == "(7, 5) 1¢ sailboat, lake to the northwest"
+  expect not is_zoomed or view_of(tab) == view
 }
 
 test "the keyboard alone can order, zoomed or not" {
@@ -153,7 +142,7 @@ test "the keyboard alone can order, zoomed or not" {
   press_all(tab, "enter down tab down tab tab down down down tab down tab tab")
   expect tab.is_focused("Pay 15¢")
   tab.press("enter")
-  expect ordered_stamp(tab)
+  expect newest_stamp(tab)
     == "(7, 5) 2¢ watermill, lake to the northwest, town to the southeast, river going east"
   expect tab.is_focused(map)
 }
@@ -162,10 +151,10 @@ test "the rest of a double click on a square doesn't pay for it" {
   set_time_limit(2m)
   tab = open_saved(game_with_15_cents())
   tab.resize(1920, 1080)
-  for label in ["Zoom in", "Look north"] { tab.click(label) }
+  click_all(tab, ["Zoom in", "Look north"])
   design_for(tab, 8, 4)
   (pay, sea) = (tab.bounding_box("Pay 11¢"), tab.bounding_box(css(".sea")))
-  for label in ["Back out", "Order a stamp"] { tab.click(label) }
+  click_all(tab, ["Back out", "Order a stamp"])
   tab.point_at(css(".sea"), pay.x + 30.0 - sea.x, pay.y + 5.0 - sea.y)
   tab.double_click(css(".sea"))
   expect tab.bounding_box("Pay 11¢") == pay and purse(tab) == "15¢"

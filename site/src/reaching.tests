@@ -1,7 +1,7 @@
 // What the pointer and the keyboard can get at, as the page is really laid out.
 import test_tabs { BoundingBox, becomes_true, css, open_tab, wait }
 import ./devices { is_within, open_phone, window }
-import ./steps { click_spots, pocket, press_all, scales, stamps_on_map, trace_through }
+import ./steps { click_spots, pocket, press_all, scales, send_home, stamps_on_map, trace_through }
 
 with test_tabs
 
@@ -78,8 +78,7 @@ test "Tab and the arrow keys bring every letter into view, in any window" {
 
 test "a stamp can be stuck under the notice that a piece was sent home" {
   tab = open_phone(:mouse)
-  click_spots(tab, [(5, 5)])
-  tab.click("Send home")
+  send_home(tab, [(5, 5)], then_wait: 0s)
   tab.click(pocket(1))
   click_spots(tab, [(5, 2)])
   expect stamps_on_map(tab) == 12 and tab.has_text(css(".toast"), "Sent home")
@@ -88,12 +87,7 @@ test "a stamp can be stuck under the notice that a piece was sent home" {
 test "the pointer reaches all of the map, however many notices are showing" {
   set_time_limit(2m)
   tab = open_tab("/")
-  for x in 4..=6 {
-    click_spots(tab, [(x, 5)])
-    tab.click("Send home")
-    wait(400ms)
-  }
-
+  for x in 4..=6 { send_home(tab, [(x, 5)], then_wait: 400ms) }
   for (width, height) in windows {
     tab.resize(width, height)
     sea = tab.bounding_box(css(".sea"))

@@ -2,12 +2,12 @@
 import test_tabs { BrowserTab, css, open_tab, wait }
 import ./rules/game { Game }
 import ./rules/grid { all_spots }
-import ./rules/helpers { game_with, meadow, spot }
-import ./rules/stamp { Placed }
+import ./rules/helpers { game_with_meadows, spot }
 import ./devices { Pointer, is_within, open_phone, phone_window }
 import ./steps {
-  choose_river, click_spots, design_for, mail_and_return, mail_to_pip, map, open_saved, pocket,
-  purse, saved_game, send_home, stamps_on_map,
+  before_the_purse, bring_back_button, choose_river, click_spots, design_for, mail_and_return,
+  mail_to_pip, map, open_saved, open_saved_text, pocket, purse, saved_game, send_home,
+  stamps_on_map, stick_sailboat, view_of,
 }
 
 with test_tabs
@@ -15,12 +15,10 @@ with test_tabs
 const buttons = css(".keepsakes button")
 const top_row = [(3, 3), (4, 3), (5, 3), (6, 3)]
 
-fn button(number: Int) -> Text { css(".keepsakes li:nth-child({number}) button") }
-
 fn bring_back(tab: BrowserTab, number: Int, cents: Int) {
   tab.click("Album")
-  expect tab.texts(button(number)) == ["Bring back for {cents}¢"]
-  tab.click(button(number))
+  expect tab.texts(bring_back_button(number)) == ["Bring back for {cents}¢"]
+  tab.click(bring_back_button(number))
   wait(1s)
   expect tab.is_visible(map)
 }
@@ -68,7 +66,7 @@ test "the other pieces keep their order, and a collector's scene has no button" 
   expect stamps_on_map(tab) == 6 and saved_game(tab).country.has(spot(7, 4))
   expect tab.texts(css(".letters h2")) == letters
   tab.click("Album")
-  expect [1, 2].map(number => tab.attribute(button(number), "aria-label") else "") == [
+  expect [1, 2].map(number => tab.attribute(bring_back_button(number), "aria-label") else "") == [
     "Bring back for 2¢: piece 1, 1 stamp with stag, from column 4, row 4",
     "Bring back for 5¢: piece 2, 2 stamps with station, from column 6, row 6",
   ]
@@ -95,8 +93,7 @@ test "a piece that paid nothing comes back for nothing, and can go to a collecto
   tab = open_tab("/")
   send_home(tab, [(6, 5)])
   bring_back(tab, 1, 0)
-  tab.click(pocket(1))
-  click_spots(tab, [(7, 5)])
+  stick_sailboat(tab)
   wait(1s)
   click_spots(tab, [(6, 4), (7, 4), (5, 5), (6, 5), (7, 5)])
   mail_and_return(tab, "Mail to Odile Marchand")
@@ -111,10 +108,10 @@ test "it mends the tear, empties the hand or ends an order, and leaves the tray 
   click_spots(tab, [(5, 4)])
   tab.click(each(pocket(2), "Order a stamp"))
   expect tab.count(css(".loose")) == 1 and tab.count(css(".offer")) > 0
-  (tray, view) = (saved_game(tab).tray, tab.attribute(map, "viewBox"))
+  (tray, view) = (saved_game(tab).tray, view_of(tab))
   bring_back(tab, 1, 2)
   expect tab.count(css(".loose, .offer, .pocket[aria-pressed=true]")) == 0
-  expect saved_game(tab).tray == tray and tab.attribute(map, "viewBox") == view
+  expect saved_game(tab).tray == tray and view_of(tab) == view
 }
 
 test "a piece that can't come back says why, until what's in its way has gone" {
@@ -132,7 +129,7 @@ test "a piece that can't come back says why, until what's in its way has gone" {
   tab.click("Album")
   expect tab.count(css(".keepsakes button:disabled")) == 3
   expect [1, 2, 3].flat_map(number => {
-    tab.texts(css("#{tab.attribute(button(number), "aria-describedby") else "none"}"))
+    tab.texts(css("#{tab.attribute(bring_back_button(number), "aria-describedby") else "none"}"))
   })
     == [
       "The 1¢ stamp at column 8, row 6 doesn't match it.",
@@ -147,13 +144,8 @@ test "a piece that can't come back says why, until what's in its way has gone" {
   expect purse(tab) == "5¢"
 }
 
-// This is in the form that the page saved before it had a purse.
-const before_the_purse: [u8] = embed "before_the_purse.json"
-
 test "the pieces in an older save have their buttons" {
-  tab = open_tab("/")
-  tab.store(:local, "game", before_the_purse.utf8())
-  tab.reload()
+  tab = open_saved_text(before_the_purse)
   tab.click("Album")
   expect tab.texts(buttons) == ["Bring back for 0¢", "Bring back for 6¢", "Bring back for 11¢"]
 }
@@ -194,13 +186,9 @@ test "a finger, a mouse or the keyboard can bring the whole island back on a pho
   expect purse(tab) == "25¢"
 }
 
-fn full_sea() -> Game {
-  game_with(List.filled_by(108, i => Placed { spot: all_spots[i], stamp: meadow(i) }))
-}
-
 test "a piece as large as the sea fits a phone's album, and comes back" {
   set_time_limit(2m)
-  tab = open_phone(:finger, saved: all_sent_home(full_sea()))
+  tab = open_phone(:finger, saved: all_sent_home(game_with_meadows(108)))
   tab.tap("Album")
   tab.focus(buttons)
   expect not tab.overflows_horizontally(css("html, .album, .keepsakes"))
@@ -214,15 +202,15 @@ test "a piece as large as the sea fits a phone's album, and comes back" {
 
 test "the rest of a double click, or an Enter that's held down, chooses no stamp on the map" {
   set_time_limit(2m)
-  var playing = full_sea()
+  var playing = game_with_meadows(108)
   for square in all_spots[..24] { playing.mail([square], :home) }
   tab = open_saved(playing)
   tab.press_in(map, "right")
   tab.click("Album")
-  tab.focus(button(3))
-  pressed = tab.bounding_box(button(3))
+  tab.focus(bring_back_button(3))
+  pressed = tab.bounding_box(bring_back_button(3))
   if each(true, false) {
-    tab.double_click(button(3))
+    tab.double_click(bring_back_button(3))
   } else {
     tab.key_down("enter")
     tab.key_repeat("enter")

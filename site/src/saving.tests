@@ -1,15 +1,15 @@
 // The claims in app.stet say who may save. This checks what they save, in two tabs that share a
 // game.
 import random { Rng }
-import test_tabs { BrowserTab, css, open_tab, wait }
+import test_tabs { BrowserTab, open_tab, wait }
 import ./rules/game { Game, Slot, tray_size }
 import ./rules/helpers { game_with_15_cents }
 import ./rules/order { fitted, price }
 import ./rules/printer { draft_at }
 import ./rules/stamp { Placed, Stamp }
 import ./steps {
-  click_spots, design_for, map, open_saved, press_all, purse, saved_game, stamps_on_map,
-  trace_through,
+  bring_back_button, click_all, click_spots, design_for, map, open_saved, press_all, purse,
+  saved_game, send_home, stamps_on_map, trace_through,
 }
 
 with test_tabs
@@ -46,10 +46,6 @@ fn pass_time(tab: BrowserTab, pastime: Pastime) {
   }
 }
 
-fn click_all(tab: BrowserTab, labels: [Str]) {
-  for label in labels { tab.click(label) }
-}
-
 fn play(session: [Turn], take expected: Game = Game(1)) {
   tabs = [open_saved(expected), open_tab("/")]
   var histories = [List<Game>(), List<Game>()]
@@ -70,8 +66,7 @@ fn play(session: [Turn], take expected: Game = Game(1)) {
       }
       :send_home(choice) => {
         spot = before.country.stamps[choice % before.country.stamps.size].spot
-        click_spots(tab, [(spot.x, spot.y)])
-        tab.click("Send home")
+        send_home(tab, [(spot.x, spot.y)], then_wait: 0s)
         expected.mail([spot], :home)
         histories[mine].push(before)
       }
@@ -79,7 +74,7 @@ fn play(session: [Turn], take expected: Game = Game(1)) {
         at_home = before.album.filter(parcel => parcel.to == :home)
         if at_home.is_empty() { continue }
         number = choice % at_home.size
-        button = css(".keepsakes li:nth-child({number + 1}) button")
+        button = bring_back_button(number + 1)
         tab.click("Album")
         if expected.bring_back(before.album.find(at_home[number]) else panic("it's there")) {
           tab.click(button)

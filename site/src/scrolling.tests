@@ -1,7 +1,7 @@
 // Getting about a page that's larger than its window.
 import test_tabs { BoundingBox, BrowserTab, css, open_tab, wait }
 import ./devices { open_phone }
-import ./steps { mail_to_pip, map, scales }
+import ./steps { dotted_square, mail_to_pip, map, scales }
 
 with test_tabs
 
@@ -68,7 +68,7 @@ test "on a phone on its side, swipes lead from the map to all the rest, and Pip 
   tab = open_phone(:finger)
   screen = resized(tab, width, height)
   for is_reloaded in [true, false] {
-    for target in ["Order a stamp", css(`.offer[transform="translate(700.0 500.0)"]`), "Back out"] {
+    for target in ["Order a stamp", dotted_square(7, 5), "Back out"] {
       tab.tap(target)
       wait(1s)
     }
@@ -122,7 +122,7 @@ test "a finger has room to scroll to all of the order form, in any window" {
   set_time_limit(2m)
   tab = open_phone(:finger)
   tab.tap("Order a stamp")
-  tab.tap(css(`.offer[transform="translate(700.0 500.0)"]`))
+  tab.tap(dotted_square(7, 5))
   for width in widths {
     for height in heights {
       tab.resize(width, height)

@@ -3,7 +3,8 @@ import ./rules/helpers { game_with }
 import ./rules/robot
 import ./rules/sketch { sketch }
 import ./steps {
-  choose_river, click_spots, launch_sailboat, mail_to_pip, open_saved, pocket, stamps_on_map,
+  choose_river, click_spots, mail_to_pip, open_saved, open_saved_text, pocket, stamps_on_map,
+  stick_sailboat_by_keys,
 }
 
 with test_tabs
@@ -26,7 +27,7 @@ test "mailing the river leaves a new coast, and brings a reply and the next lett
 
 test "a letter ticks off only what's inside the tear" {
   tab = open_tab("/")
-  launch_sailboat(tab)
+  stick_sailboat_by_keys(tab)
   click_spots(tab, [(6, 4), (7, 4), (6, 5), (7, 5)])
   expect tab.texts(css("#letter-1 .met")) == ["A whole lake", "P.S. A sailboat, for a star"]
   expect tab.texts(css("#letter-1 button:disabled")) == ["Not the scene"]
@@ -75,12 +76,10 @@ test "Amara and Luis's lines are all ticked only once both stations are on a lon
 }
 
 // In this save, Amara and Luis have taken two stations on a short railway beside a long one.
-const old_verdict: [u8] = embed "old_verdict.json"
+const old_verdict: Str = embed "old_verdict.json"
 
 test "a scene that would now be refused stays in the album, with its stars" {
-  tab = open_tab("/")
-  tab.store(:local, "game", old_verdict.utf8())
-  tab.reload()
+  tab = open_saved_text(old_verdict)
   tab.click("Album")
   expect tab.texts(css(".contents")) == ["7 stamps, 22¢, to Amara and Luis"]
   expect tab.texts(css("figure .stars")) == ["★★☆"] and tab.is_visible("★ 2 of 54")

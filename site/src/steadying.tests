@@ -3,11 +3,9 @@ import test_tabs { BrowserTab, css, wait }
 import ./rules/game { Game }
 import ./rules/helpers { spot }
 import ./devices { Pointer, open_phone }
-import ./steps { click_spots, open_saved, pocket, saved_land, scales, view_of }
+import ./steps { click_spots, open_saved, saved_land, scales, view_of, windmill }
 
 with test_tabs
-
-const windmill = pocket(4)
 
 // With these five stamps sent home, the windmill fits no shore.
 fn game_with_stray() -> Game {

@@ -2,10 +2,22 @@
 import json
 import test_tabs { BrowserTab, css, open_tab, wait }
 import ./rules/game { Game }
+import ./views/words
 
 pub const map = css("#map")
 
 pub fn pocket(number: Int) -> Text { css(".pocket:nth-of-type({number})") }
+
+// These are the pockets that they're in as a game begins.
+pub const sailboat = pocket(1)
+pub const windmill = pocket(4)
+
+pub fn dotted_square(x: Int, y: Int) -> Text {
+  css(".offer[transform='translate({x * 100}.0 {y * 100}.0)']")
+}
+
+// The pieces that have been sent home are numbered from 1.
+pub fn bring_back_button(number: Int) -> Text { css(".keepsakes li:nth-child({number}) button") }
 
 pub fn stamps_on_map(tab: BrowserTab) -> Int { tab.count(css(".land .stamp")) }
 
@@ -26,6 +38,10 @@ pub fn click_spots(tab: BrowserTab, spots: [(Int, Int)]) {
   }
 }
 
+pub fn click_all(tab: BrowserTab, targets: [Str]) {
+  for target in targets { tab.click(target) }
+}
+
 pub fn press_all(tab: BrowserTab, keys: Str) {
   for key in keys.split(' ') {
     if key == "plus" {
@@ -38,9 +54,15 @@ pub fn press_all(tab: BrowserTab, keys: Str) {
   }
 }
 
-// Finishes the opening lake, by the keyboard.
-pub fn launch_sailboat(tab: BrowserTab) {
-  tab.click(pocket(1))
+// Finishes the opening lake.
+pub fn stick_sailboat(tab: BrowserTab) {
+  tab.click(sailboat)
+  click_spots(tab, [(7, 5)])
+}
+
+// This needs no layout, so a test that has no other use for Chromium runs without it.
+pub fn stick_sailboat_by_keys(tab: BrowserTab) {
+  tab.click(sailboat)
   tab.focus(map)
   press_all(tab, "right right right down down down enter")
 }
@@ -78,18 +100,24 @@ pub fn mail_and_return(tab: BrowserTab, button: Str) {
   tab.click("Back to the country")
 }
 
-pub fn send_home(tab: BrowserTab, piece: [(Int, Int)]) {
+// A second is long enough for the parcel to fly off, and the map to glide to what's left.
+pub fn send_home(tab: BrowserTab, piece: [(Int, Int)], then_wait: Duration = 1s) {
   click_spots(tab, piece)
   tab.click("Send home")
-  wait(1s)
+  wait(then_wait)
 }
 
-pub fn open_saved(saved: Game) -> BrowserTab {
+pub fn open_saved(saved: Game) -> BrowserTab { open_saved_text(json.encode(saved)) }
+
+pub fn open_saved_text(text: Str) -> BrowserTab {
   tab = open_tab("/")
-  tab.store(:local, "game", json.encode(saved))
+  tab.store(:local, "game", text)
   tab.reload()
   tab
 }
+
+// This is in the form that the page saved before it had a purse.
+pub const before_the_purse: Str = embed "before_the_purse.json"
 
 pub fn saved_game(tab: BrowserTab) -> Game {
   text = tab.stored(:local, "game") else panic("nothing has been saved")
@@ -100,4 +128,10 @@ pub fn saved_game(tab: BrowserTab) -> Game {
 pub fn saved_land(tab: BrowserTab) -> List<(Int, Int)> {
   squares = saved_game(tab).country.stamps.map(it => (Int(it.spot.x), Int(it.spot.y)))
   squares.sorted_by(((x, y)) => (y, x))
+}
+
+// The stamp that was last stuck, ordered or brought back, and its square.
+pub fn newest_stamp(tab: BrowserTab) -> Text {
+  placed = saved_game(tab).country.stamps.last() else panic("the country is empty")
+  "({placed.spot.x}, {placed.spot.y}) {words.stamp_summary(placed.stamp)}"
 }

@@ -1,7 +1,7 @@
 import test_tabs { BrowserTab, css, open_tab }
 import ./state/keys
 import ./steps {
-  click_spots, launch_sailboat, map, pocket, point_to, press_all, stamps_on_map, whereabouts,
+  click_spots, map, pocket, point_to, press_all, stamps_on_map, stick_sailboat_by_keys, whereabouts,
 }
 
 with test_tabs
@@ -58,7 +58,7 @@ test "a drag that's interrupted sticks nothing" {
 
 test "a move in another tab empties this one's hand, and can't be undone from here" {
   (first, second) = (open_tab("/"), open_tab("/"))
-  launch_sailboat(first)
+  stick_sailboat_by_keys(first)
   first.click(pocket(2))
   second.click(pocket(2))
   second.focus(map)

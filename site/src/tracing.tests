@@ -1,7 +1,7 @@
 import test_tabs { css, open_tab, wait }
 import ./steps {
-  choose_river, click_spots, map, pocket, point_to, press_all, scales, stamps_on_map, trace_through,
-  whereabouts,
+  choose_river, click_spots, map, pocket, point_to, press_all, scales, stamps_on_map,
+  stick_sailboat, trace_through, whereabouts,
 }
 
 with test_tabs
@@ -98,8 +98,7 @@ test "a finger that's lifted while the album is open doesn't leave the map dead"
 test "a stamp that's stuck inside a traced loop is judged with the rest" {
   tab = open_tab("/")
   trace_through(tab, [(5, 4), (8, 4), (8, 6), (5, 6), (5, 4)])
-  tab.click(pocket(1))
-  click_spots(tab, [(7, 5)])
+  stick_sailboat(tab)
   expect scales(tab) == "6 stamps: 1 + 2 + 3 + 5 + 1 + 2 = 14¢"
   expect tab.is_visible("Mail to Odile Marchand")
 }

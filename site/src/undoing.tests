@@ -1,7 +1,8 @@
 import test_tabs { BrowserTab, open_tab, wait }
 import ./rules/game { Game }
 import ./steps {
-  choose_river, click_spots, mail_and_return, mail_to_pip, open_saved, saved_game, stamps_on_map,
+  choose_river, click_spots, mail_and_return, mail_to_pip, open_saved, saved_game, send_home,
+  stamps_on_map,
 }
 
 with test_tabs
@@ -17,9 +18,7 @@ fn stick_a_stamp(tab: BrowserTab) {
 
 fn send_a_stamp_home(tab: BrowserTab) {
   spot = saved_game(tab).country.stamps[0].spot
-  click_spots(tab, [(spot.x, spot.y)])
-  tab.click("Send home")
-  wait(400ms)  // The map glides to fit what's left.
+  send_home(tab, [(spot.x, spot.y)], then_wait: 400ms)  // The map glides to fit what's left.
 }
 
 test "Undo puts back each of the last 50 games exactly, and goes no further" {

@@ -1,7 +1,7 @@
 import json
 import ./country { Country }
 import ./game { Game, tray_size }
-import ./grid { Spot }
+import ./grid { Spot, all_spots }
 import ./sketch { sketch }
 import ./stamp { Placed, Stamp }
 
@@ -39,6 +39,12 @@ pub fn game_with(land: [Placed], answered: Int = 0) -> Game {
     "country": \{"stamps": {json.encode(land.list())}}, "album": [{album.join(",")}]}
     """)
     else panic("that isn't a game")
+}
+
+// Its stamps fill the sea in reading order, and their values go round from 1¢ to 9¢.
+pub fn game_with_meadows(count: Int, answered: Int = 0) -> Game {
+  land = List.filled_by(count, i => Placed { spot: all_spots[i], stamp: meadow(i) })
+  game_with(land, answered: answered)
 }
 
 pub fn spots(places: [(Int, Int)]) -> List<Spot> { places.map(((x, y)) => spot(x, y)) }
