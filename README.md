@@ -221,34 +221,34 @@ it, or more spent than earned. The album's scenes aren't judged against their wi
 - **Undo** puts back each of the last 50 games exactly, and no more (undoing.tests).
 - **What's saved** is what the rules give, move for move, in two tabs that take turns
   (saving.tests). A tab that has missed another's moves saves nothing over them. It drops its own
-  move, catches up and says so (lagging.tests).
+  move, catches up and says so (two_tabs.tests).
 - **A stamp that bridges the tear** fastens the piece again, and the page tells the tear of each
-  stamp that's stuck or ordered (freeing.tests, joining.tests). Every page test also checks, after
+  stamp that's stuck or ordered (freeing.tests, adding_to_a_piece.tests). Every page test also checks, after
   each event, that a traced piece is still loose (tearing.stet).
 - **A dragged stamp follows its own finger,** in every order of its steps and another finger's, on
-  the map or the tray (carrying.tests).
+  the map or the tray (dragging.tests).
 - **Ordering** works by touch, mouse or keyboard alone, zoomed or not, at 360 by 700, where the map
   is as large as it was. Backing out changes nothing, and two tabs can't spend the same cents
-  (ordering.tests, designing.tests, earning.tests, lagging.tests). The form's lists are the
+  (ordering.tests, order_form.tests, purse.tests, two_tabs.tests). The form's lists are the
   browser's own, and no test opens one by touch or mouse.
 - **Bringing back** works by touch, mouse or keyboard alone at 360 by 700, and leaves the map in
   sight with the focus. Each button's label gives its piece's number, size, landmarks and place.
-  Undo, a reload, older saves and two tabs are tried too (returning.tests, saving.tests,
-  lagging.tests).
+  Undo, a reload, older saves and two tabs are tried too (bringing_back.tests, saving.tests,
+  two_tabs.tests).
 - **Every allowed design is drawn soundly.** On each of the 31,973, with one scattering of its
   scenery, only a boat stands in the lake, and the face value and the landmark keep clear of each
   other and of the railway. A river meets a railway only at a bridge (scene.tests).
 - **The zoom** reaches each corner of a full sea on a phone, by touch, mouse or keyboard alone. The
-  hand, the tear, the save and Undo outlast it, and its buttons hide none of the map (looking.tests,
+  hand, the tear, the save and Undo outlast it, and its buttons hide none of the map (zooming.tests,
   zooming.tests).
 - **The view keeps still under a press,** whatever had set it moving, and follows the country again
-  afterward. Nor does a phone's page slide as the letters' words change (steadying.tests).
+  afterward. Nor does a phone's page slide as the letters' words change (map_presses.tests).
 - **What can be reached,** at four sizes of window: the keyboard can scroll to every letter, toasts
-  don't block the map, and the buttons beside the scales keep still (reaching.tests).
+  don't block the map, and the buttons beside the scales keep still (layout.tests).
 - **A finger has room to scroll** the page, wherever it's scrolled, and the order form, in 56
-  windows from 320 by 260 up (scrolling.tests). Touch is Chromium's emulation.
+  windows from 320 by 260 up (touch_scrolling.tests). Touch is Chromium's emulation.
 - **The keyboard scrolls the album,** wide window or narrow: Down, Page Down, Space and End go down,
-  and Up, Page Up and Home go back (leafing.tests). End and Tab reach its foot even past pieces that
+  and Up, Page Up and Home go back (album_scrolling.tests). End and Tab reach its foot even past pieces that
   haven't been drawn yet (test/album_foot.py).
 - **The printer's designs, the gestures and all that the page shows.** A robot plays three games to
   the end, which shows that every letter can be answered. No test shows that all 54 stars can be
