@@ -1,8 +1,8 @@
-// Adding a stamp while a traced piece is lifted.
-import test_tabs { css, open_tab }
+// A stamp that's stuck or ordered while a traced piece is lifted joins it, or bridges the tear.
+import test_tabs { css, open_tab, wait }
 import ./steps {
-  choose_river, design_for, mail_and_return, mail_to_pip, purse, saved_land, scales, send_home,
-  stamps_on_map, stick_sailboat, trace_through,
+  choose_river, click_spots, design_for, mail_and_return, mail_to_pip, pocket, purse, saved_land,
+  scales, send_home, stamps_on_map, stick_sailboat, trace_river_with_14_cents, trace_through,
 }
 
 with test_tabs
@@ -58,4 +58,32 @@ test "a stamp that bridges the tear fastens the piece again" {
   stick_sailboat(tab)
   expect tab.count(css(".loose")) == 0 and stamps_on_map(tab) == 13
   expect scales(tab).starts_with("Nothing is loose yet.")
+}
+
+test "a stamp that's stuck inside a traced loop is judged with the rest" {
+  tab = open_tab("/")
+  trace_through(tab, [(5, 4), (8, 4), (8, 6), (5, 6), (5, 4)])
+  stick_sailboat(tab)
+  expect scales(tab) == "6 stamps: 1 + 2 + 3 + 5 + 1 + 2 = 14¢"
+  expect tab.is_visible("Mail to Odile Marchand")
+}
+
+test "an ordered stamp joins a traced piece, or fastens it if it bridges the tear" {
+  set_time_limit(2m)
+  tab = trace_river_with_14_cents()
+  design_for(tab, 3, 5)
+  tab.click("Back out")
+  design_for(tab, 3, 5)
+  tab.click("Pay 11¢")
+  expect scales(tab) == "4 stamps: 1 + 4 + 2 + 1 = 8¢" and purse(tab) == "3¢"
+
+  tab.click("Undo")
+  tab.click(pocket(2))
+  click_spots(tab, [(2, 3)])
+  wait(1s)
+  trace_through(tab, [(3, 4), (5, 4)])
+  expect tab.count(css(".loose .stamp")) == 3
+  design_for(tab, 2, 4)
+  tab.click("Pay 11¢")
+  expect tab.count(css(".loose")) == 0 and stamps_on_map(tab) == 7
 }

@@ -1,15 +1,70 @@
-// Dragging a stamp from the tray, while something else is going on.
+// Dragging a stamp from the tray, by itself or while something else is going on.
 import json
 import test_tabs { BrowserTab, css, open_tab, wait }
 import ./rules/game { Game }
 import ./rules/helpers { game_with }
+import ./state/keys
 import ./devices { open_phone }
 import ./steps {
-  choose_river, click_spots, mail_to_pip, map, newest_stamp, pocket, scales, stamps_on_map,
-  windmill,
+  choose_river, click_spots, mail_to_pip, map, newest_stamp, pocket, point_to, press_all, sailboat,
+  scales, stamps_on_map, windmill,
 }
 
 with test_tabs
+
+fn drag_sailboat_to_lake(tab: BrowserTab) {
+  tab.point_at(sailboat, 20.0, 20.0)
+  tab.pointer_down()
+  point_to(tab, 7.5, 5.5)
+}
+
+test "a stamp can be dragged from the tray, and shows how it will lie" {
+  tab = open_tab("/")
+  drag_sailboat_to_lake(tab)
+  expect tab.texts(css(".preview text")) == ["2¢"]
+  tab.pointer_up()
+  expect stamps_on_map(tab) == 13
+  expect tab.count(css(".offer, .carried")) == 0
+}
+
+test "a drag that's interrupted sticks nothing" {
+  tab = open_tab("/")
+  tab.finger_down(sailboat, 20.0, 20.0)
+  tab.finger_move(map, 750.0, 550.0)
+  expect tab.count(css(".carried")) == 1
+  tab.cancel_touch()
+  expect stamps_on_map(tab) == 12 and tab.count(css(".carried")) == 0
+}
+
+test "a stamp that's put back in the middle of a drag stays back" {
+  tab = open_tab("/")
+  drag_sailboat_to_lake(tab)
+  tab.press("escape")
+  tab.pointer_up()
+  click_spots(tab, [(7, 5)])
+  expect stamps_on_map(tab) == 12
+}
+
+fn held_pocket(tab: BrowserTab) -> Int? {
+  [1, 2, 3, 4, 5].first_where(number => tab.attribute(pocket(number), "aria-pressed") == "true")
+}
+
+test "the end of a drag leaves the hand as any key has left it, and the pocket still works" {
+  set_time_limit(2m)
+  tab = open_tab("/")
+  for i, command in keys.commands {
+    drag_sailboat_to_lake(tab)
+    point_to(tab, 5.5, 4.5)  // It can't be stuck here.
+    press_all(tab, command.keys.replace("mod", "ctrl"))
+    before = held_pocket(tab)
+    tab.pointer_up()
+    expect (command.keys, held_pocket(tab)) == (command.keys, before)
+
+    tab.press("escape")
+    if i % 2 == 0 { tab.click(sailboat) } else { tab.press_in(sailboat, "enter") }
+    expect held_pocket(tab) == 1
+  }
+}
 
 type Meddling = comes_late | rests_and_slips | rests_and_lifts
 
@@ -130,7 +185,7 @@ test "however a drag is cut short, the map and the tray work afterward" {
   tab = open_tab("/")
   choose_river(tab)
   tab.press_in(mail_to_pip, "enter")
-  tab.finger_down(pocket(1), 20.0, 20.0)
+  tab.finger_down(sailboat, 20.0, 20.0)
   tab.finger_move(map, 250.0, 650.0)
   match each("reply", "album", "another tab") {
     "album" => tab.press_in("Country", "right")

@@ -1,7 +1,10 @@
-// What the pointer and the keyboard can get at, as the page is really laid out.
+// What fits each window, and what the pointer and the keyboard can get at in it.
 import test_tabs { BoundingBox, becomes_true, css, open_tab, wait }
 import ./devices { is_within, open_phone, window }
-import ./steps { click_spots, pocket, press_all, scales, send_home, stamps_on_map, trace_through }
+import ./steps {
+  choose_river, click_spots, mail_and_return, mail_to_pip, map, pocket, press_all, scales,
+  send_home, stamps_on_map, trace_through,
+}
 
 with test_tabs
 
@@ -102,4 +105,42 @@ test "the pointer reaches all of the map, however many notices are showing" {
   }
 
   expect tab.count(css(".toast")) == 3
+}
+
+test "both views fit a phone" {
+  tab = open_phone(:mouse)
+  choose_river(tab)
+  expect not tab.overflows_horizontally(css("html"))
+  mail_and_return(tab, mail_to_pip)
+  tab.click("Album")
+  expect not tab.overflows_horizontally(css(".album"))
+}
+
+test "the purse and what home pays are in sight beside the longest sum, and the map is no smaller" {
+  set_time_limit(2m)
+  tab = open_tab("/")
+  trace_through(tab, [(3, 3), (8, 3), (8, 6), (3, 6), (3, 3)])
+
+  // The map's sizes are those that it had before there was a purse.
+  for (width, height, map_width, map_height) in [
+    (1280, 800, 836.0, 563.0), (910, 400, 466.0, 309.0), (800, 700, 800.0, 294.0),
+    (360, 700, 360.0, 291.0),
+  ] {
+    tab.resize(width, height)
+    (sea, strip) = (tab.bounding_box(css(".sea")), tab.bounding_box(css(".scales")))
+    expect sea.width >= map_width and sea.height >= map_height
+    (cents, takings) = (tab.bounding_box(css("#purse")), tab.bounding_box(css("#takings")))
+    expect cents.y + cents.height <= F64(height) and cents.x + cents.width <= F64(width)
+    expect takings.y + takings.height <= strip.y + strip.height
+    expect not tab.bounding_boxes(css(".scales button")).any(button => button.overlaps(takings))
+  }
+}
+
+test "the map is as large as ever on an upright phone and on a desktop" {
+  tab = open_tab("/")
+  for (width, height, size) in [(360, 700, (360.0, 291.0)), (1280, 800, (836.0, 563.0))] {
+    tab.resize(width, height)
+    box = tab.bounding_box(map)
+    expect (box.width.round(), box.height.round()) == size
+  }
 }

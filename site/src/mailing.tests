@@ -1,10 +1,11 @@
+// Mailing a piece, and the letters and replies.
 import test_tabs { css, open_tab, wait }
 import ./rules/helpers { game_with }
 import ./rules/robot
 import ./rules/sketch { sketch }
 import ./steps {
   choose_river, click_spots, mail_to_pip, open_saved, open_saved_text, pocket, stamps_on_map,
-  stick_sailboat_by_keys,
+  stick_sailboat_by_keys, trace_through,
 }
 
 with test_tabs
@@ -94,14 +95,6 @@ test "a parcel that's taken back on its way gets no reply" {
   expect stamps_on_map(tab) == 12 and tab.count(css("dialog, .in-flight")) == 0
 }
 
-test "two tabs can't both mail the same piece" {
-  (first, second) = (open_tab("/"), open_tab("/"))
-  choose_river(first)
-  choose_river(second)
-  first.click("Send home")
-  expect stamps_on_map(second) == 9 and not second.is_visible(mail_to_pip)
-}
-
 test "the last answer completes the album" {
   set_time_limit(2m)
   var nearly = robot.played(6, 17)
@@ -127,4 +120,15 @@ test "a second answer to a letter isn't another finale" {
   tab.click(css("#letter-{number} button"))
   wait(1s)
   expect tab.is_visible("Back to the country") and tab.count(css(".finale")) == 0
+}
+
+test "the whole country can be mailed away, and begun again from one stamp" {
+  tab = open_tab("/")
+  trace_through(tab, [(3, 3), (8, 3), (8, 6), (3, 6), (3, 3)])
+  tab.click("Send home")
+  wait(1s)
+  expect stamps_on_map(tab) == 0
+  tab.click(pocket(4))
+  click_spots(tab, [(11, 8)])
+  expect stamps_on_map(tab) == 1
 }

@@ -1,11 +1,50 @@
-// The map keeps still under a press.
-import test_tabs { BrowserTab, css, wait }
+// A press on the map: whose it is, what ends it, and how the view keeps still under it.
+import test_tabs { BrowserTab, css, open_tab, wait }
 import ./rules/game { Game }
 import ./rules/helpers { spot }
 import ./devices { Pointer, open_phone }
-import ./steps { click_spots, open_saved, saved_land, scales, view_of, windmill }
+import ./steps { click_spots, map, open_saved, saved_land, scales, view_buttons, view_of, windmill }
 
 with test_tabs
+
+test "a second finger doesn't disturb a tear, and a canceled touch isn't a tap" {
+  tab = open_tab("/")
+  tab.finger_down(map, 700.0, 400.0)
+  tab.finger_down(map, 350.0, 350.0, finger: 2)
+  tab.finger_move(map, 550.0, 350.0, finger: 2)
+  tab.finger_up(finger: 2)
+  tab.finger_move(map, 700.0, 500.0)
+  tab.finger_up()
+  tab.finger_down(map, 650.0, 450.0)
+  tab.cancel_touch()
+  expect scales(tab) == "1 stamp: 3¢"
+  tab.finger_down(map, 650.0, 450.0)
+  tab.finger_up()
+  expect scales(tab) == "2 stamps: 2 + 3 = 5¢"
+}
+
+test "a finger that's lifted while the album is open doesn't leave the map dead" {
+  tab = open_tab("/")
+  tab.finger_down(map, 350.0, 350.0)
+  tab.press_in("Country", "right")
+  tab.finger_up()
+  tab.click("Country")
+  click_spots(tab, [(5, 5)])
+  expect scales(tab) == "1 stamp: 5¢"
+}
+
+test "a finger that rests on the map while the view moves neither tears nor chooses" {
+  set_time_limit(2m)
+  tab = open_tab("/")
+  slides = each(true, false)
+  for label in view_buttons {
+    tab.finger_down(css(".sea"), 400.0, 280.0)
+    tab.press_in(label, "enter")
+    if slides { tab.finger_move(css(".sea"), 420.0, 280.0) }
+    tab.finger_up()
+    expect tab.count(css(".loose, .trail")) == 0
+  }
+}
 
 // With these five stamps sent home, the windmill fits no shore.
 fn game_with_stray() -> Game {

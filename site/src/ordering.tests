@@ -1,12 +1,12 @@
 // Picking a square, paying and backing out.
-import test_tabs { BrowserTab, css, open_tab, wait }
+import test_tabs { css, open_tab, wait }
 import ./rules/game { Game }
 import ./rules/helpers { game_with_15_cents, game_with_meadows }
 import ./devices { Pointer, is_within, open_phone, phone_window }
 import ./steps {
   choose_river, click_all, click_spots, design_for, dotted_square, mail_to_pip, map, newest_stamp,
-  open_saved, pocket, press_all, purse, saved_game, scales, stamps_on_map, trace_through, view_of,
-  whereabouts,
+  open_saved, pocket, press_all, purse, saved_game, scales, stamps_on_map,
+  trace_river_with_14_cents, trace_through, view_of, whereabouts,
 }
 
 with test_tabs
@@ -35,17 +35,6 @@ test "with no country or no room, the page says that there's no square to order 
   }
 }
 
-// Sends the east of the island home for 14¢, and traces the river.
-fn trace_river_with_14_cents() -> BrowserTab {
-  tab = open_saved(Game(1))
-  trace_through(tab, [(5, 3), (8, 3), (8, 6), (5, 6), (5, 3)])
-  tab.click("Send home")
-  wait(1s)
-  trace_through(tab, [(3, 4), (5, 4), (5, 6)])
-  expect purse(tab) == "14¢" and scales(tab) == "3 stamps: 1 + 4 + 2 = 7¢"
-  tab
-}
-
 test "backing out in any way keeps the piece, the purse, the view and what Undo would do" {
   set_time_limit(2m)
   tab = trace_river_with_14_cents()
@@ -64,26 +53,6 @@ test "backing out in any way keeps the piece, the purse, the view and what Undo 
 
   tab.click("Undo")
   expect saved_game(tab) == Game(1) and tab.is_disabled("Undo")
-}
-
-test "an ordered stamp joins a traced piece, or fastens it if it bridges the tear" {
-  set_time_limit(2m)
-  tab = trace_river_with_14_cents()
-  design_for(tab, 3, 5)
-  tab.click("Back out")
-  design_for(tab, 3, 5)
-  tab.click("Pay 11¢")
-  expect scales(tab) == "4 stamps: 1 + 4 + 2 + 1 = 8¢" and purse(tab) == "3¢"
-
-  tab.click("Undo")
-  tab.click(pocket(2))
-  click_spots(tab, [(2, 3)])
-  wait(1s)
-  trace_through(tab, [(3, 4), (5, 4)])
-  expect tab.count(css(".loose .stamp")) == 3
-  design_for(tab, 2, 4)
-  tab.click("Pay 11¢")
-  expect tab.count(css(".loose")) == 0 and stamps_on_map(tab) == 7
 }
 
 test "an order puts back the stamp in hand, and picking one up or making a move ends the order" {

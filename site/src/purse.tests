@@ -4,7 +4,7 @@ import test_tabs { css, open_tab }
 import ./rules/helpers { game_with_15_cents }
 import ./steps {
   before_the_purse, choose_river, click_spots, mail_and_return, mail_to_pip, open_saved_text, purse,
-  scales, stamps_on_map, stick_sailboat_by_keys, trace_through,
+  scales, stamps_on_map, stick_sailboat_by_keys,
 }
 
 with test_tabs
@@ -42,24 +42,4 @@ test "a save that has spent more than it earned is set aside" {
     and scales(tab).contains("couldn't be read")
   stick_sailboat_by_keys(tab)
   expect tab.stored(:local, "game.unread") == overdrawn
-}
-
-test "the purse and what home pays are in sight beside the longest sum, and the map is no smaller" {
-  set_time_limit(2m)
-  tab = open_tab("/")
-  trace_through(tab, [(3, 3), (8, 3), (8, 6), (3, 6), (3, 3)])
-
-  // The map's sizes are those that it had before there was a purse.
-  for (width, height, map_width, map_height) in [
-    (1280, 800, 836.0, 563.0), (910, 400, 466.0, 309.0), (800, 700, 800.0, 294.0),
-    (360, 700, 360.0, 291.0),
-  ] {
-    tab.resize(width, height)
-    (sea, strip) = (tab.bounding_box(css(".sea")), tab.bounding_box(css(".scales")))
-    expect sea.width >= map_width and sea.height >= map_height
-    (cents, takings) = (tab.bounding_box(css("#purse")), tab.bounding_box(css("#takings")))
-    expect cents.y + cents.height <= F64(height) and cents.x + cents.width <= F64(width)
-    expect takings.y + takings.height <= strip.y + strip.height
-    expect not tab.bounding_boxes(css(".scales button")).any(button => button.overlaps(takings))
-  }
 }

@@ -1,5 +1,4 @@
-// The claims in app.stet say who may save. This checks what they save, in two tabs that share a
-// game.
+// What's saved, and what happens when a save can't be read or written.
 import random { Rng }
 import test_tabs { BrowserTab, open_tab, wait }
 import ./rules/game { Game, Slot, tray_size }
@@ -8,11 +7,38 @@ import ./rules/order { fitted, price }
 import ./rules/printer { draft_at }
 import ./rules/stamp { Placed, Stamp }
 import ./steps {
-  bring_back_button, click_all, click_spots, design_for, map, open_saved, press_all, purse,
-  saved_game, send_home, stamps_on_map, trace_through,
+  bring_back_button, choose_river, click_all, click_spots, design_for, mail_and_return, mail_to_pip,
+  map, open_saved, open_saved_text, press_all, purse, saved_game, scales, send_home, stamps_on_map,
+  stick_sailboat_by_keys, trace_through,
 }
 
 with test_tabs
+
+test "a save that can't be read is replaced by a new country, and the page says so" {
+  tab = open_saved_text("torn to shreds")
+  expect stamps_on_map(tab) == 12 and scales(tab).contains("couldn't be read")
+  stick_sailboat_by_keys(tab)
+  expect stamps_on_map(tab) == 13 and not scales(tab).contains("couldn't be read")
+}
+
+test "play goes on when nothing can be saved" {
+  tab = open_tab("/")
+  tab.set_storage_full(true)
+  choose_river(tab)
+  mail_and_return(tab, mail_to_pip)
+  expect stamps_on_map(tab) == 9
+}
+
+test "moves that couldn't be saved are saved with the next, once there's room" {
+  tab = open_tab("/")
+  stick_sailboat_by_keys(tab)
+  tab.set_storage_full(true)
+  press_all(tab, "up up 2 enter down right 4 enter ctrl+z")
+  expect stamps_on_map(tab) == 14 and saved_game(tab).country.stamps.size == 13
+  tab.set_storage_full(false)
+  press_all(tab, "4 enter")
+  expect saved_game(tab).country.stamps.size == 15
+}
 
 // A `choice` picks among the spots or pieces that the step could use.
 type Step =
@@ -46,6 +72,8 @@ fn pass_time(tab: BrowserTab, pastime: Pastime) {
   }
 }
 
+// The claims in app.stet say who may save. This checks what they save, in two tabs that share a
+// game.
 fn play(session: [Turn], take expected: Game = Game(1)) {
   tabs = [open_saved(expected), open_tab("/")]
   var histories = [List<Game>(), List<Game>()]

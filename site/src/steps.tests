@@ -19,6 +19,12 @@ pub fn dotted_square(x: Int, y: Int) -> Text {
 // The pieces that have been sent home are numbered from 1.
 pub fn bring_back_button(number: Int) -> Text { css(".keepsakes li:nth-child({number}) button") }
 
+// Pressed in this order, each of these moves the view.
+pub const view_buttons = [
+  "Zoom in", "Look east", "Look south", "Look west", "Look north", "Zoom out", "Zoom in",
+  "Show all",
+]
+
 pub fn stamps_on_map(tab: BrowserTab) -> Int { tab.count(css(".land .stamp")) }
 
 pub fn view_of(tab: BrowserTab) -> Text {
@@ -113,6 +119,17 @@ pub fn open_saved_text(text: Str) -> BrowserTab {
   tab = open_tab("/")
   tab.store(:local, "game", text)
   tab.reload()
+  tab
+}
+
+// Sends the east of the island home for 14¢, and traces the river.
+pub fn trace_river_with_14_cents() -> BrowserTab {
+  tab = open_saved(Game(1))
+  trace_through(tab, [(5, 3), (8, 3), (8, 6), (5, 6), (5, 3)])
+  tab.click("Send home")
+  wait(1s)
+  trace_through(tab, [(3, 4), (5, 4), (5, 6)])
+  expect purse(tab) == "14¢" and scales(tab) == "3 stamps: 1 + 4 + 2 = 7¢"
   tab
 }
 

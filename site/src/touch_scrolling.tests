@@ -1,5 +1,5 @@
-// Getting about a page that's larger than its window.
-import test_tabs { BoundingBox, BrowserTab, css, open_tab, wait }
+// Scrolling by finger, about a page that's larger than its window.
+import test_tabs { BoundingBox, BrowserTab, css, wait }
 import ./devices { open_phone }
 import ./steps { dotted_square, mail_to_pip, map, scales }
 
@@ -138,13 +138,4 @@ test "a finger has room to scroll to all of the order form, in any window" {
   tab.finger_up()
   bill = tab.bounding_box(css("#shortfall"))
   expect bill.y + bill.height <= 260.0
-}
-
-test "the map is as large as ever on an upright phone and on a desktop" {
-  tab = open_tab("/")
-  for (width, height, size) in [(360, 700, (360.0, 291.0)), (1280, 800, (836.0, 563.0))] {
-    tab.resize(width, height)
-    box = tab.bounding_box(map)
-    expect (box.width.round(), box.height.round()) == size
-  }
 }

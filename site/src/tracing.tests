@@ -1,7 +1,8 @@
+// Tracing a tear, or choosing a piece stamp by stamp.
 import test_tabs { css, open_tab, wait }
 import ./steps {
-  choose_river, click_spots, map, pocket, point_to, press_all, scales, stamps_on_map,
-  stick_sailboat, trace_through, whereabouts,
+  choose_river, click_spots, map, pocket, point_to, press_all, scales, stamps_on_map, trace_through,
+  whereabouts,
 }
 
 with test_tabs
@@ -50,22 +51,6 @@ test "starting a tear puts back the stamp in hand" {
   expect scales(tab) == "1 stamp: 3¢" and stamps_on_map(tab) == 12
 }
 
-test "a second finger doesn't disturb a tear, and a canceled touch isn't a tap" {
-  tab = open_tab("/")
-  tab.finger_down(map, 700.0, 400.0)
-  tab.finger_down(map, 350.0, 350.0, finger: 2)
-  tab.finger_move(map, 550.0, 350.0, finger: 2)
-  tab.finger_up(finger: 2)
-  tab.finger_move(map, 700.0, 500.0)
-  tab.finger_up()
-  tab.finger_down(map, 650.0, 450.0)
-  tab.cancel_touch()
-  expect scales(tab) == "1 stamp: 3¢"
-  tab.finger_down(map, 650.0, 450.0)
-  tab.finger_up()
-  expect scales(tab) == "2 stamps: 2 + 3 = 5¢"
-}
-
 test "the guide goes once the island has grown, since its tear may no longer reach a coast" {
   tab = open_tab("/")
   tab.click(pocket(4))
@@ -83,24 +68,6 @@ test "the arrow keys find the country again after the land under them is mailed"
   wait(1s)
   tab.press_in(map, "left")
   expect whereabouts(tab).starts_with("Column 4, row 4: 3¢ stag")
-}
-
-test "a finger that's lifted while the album is open doesn't leave the map dead" {
-  tab = open_tab("/")
-  tab.finger_down(map, 350.0, 350.0)
-  tab.press_in("Country", "right")
-  tab.finger_up()
-  tab.click("Country")
-  click_spots(tab, [(5, 5)])
-  expect scales(tab) == "1 stamp: 5¢"
-}
-
-test "a stamp that's stuck inside a traced loop is judged with the rest" {
-  tab = open_tab("/")
-  trace_through(tab, [(5, 4), (8, 4), (8, 6), (5, 6), (5, 4)])
-  stick_sailboat(tab)
-  expect scales(tab) == "6 stamps: 1 + 2 + 3 + 5 + 1 + 2 = 14¢"
-  expect tab.is_visible("Mail to Odile Marchand")
 }
 
 test "a loop round nine stamps and one round the middle stamp free the ring, in either order" {

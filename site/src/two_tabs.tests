@@ -1,15 +1,35 @@
-// A tab that's frozen, or in the back/forward cache, doesn't hear what the other tabs save.
+// Two tabs that share a game. One that's frozen, or in the back/forward cache, doesn't hear what
+// the other saves.
 import json
 import test_tabs { BrowserTab, css, open_tab }
 import ./rules/game { Game }
 import ./rules/helpers { game_with_15_cents, spot }
 import ./rules/robot
 import ./steps {
-  click_all, design_for, mail_to_pip, open_saved, press_all, purse, saved_game, stamps_on_map,
-  stick_sailboat_by_keys,
+  choose_river, click_all, design_for, mail_to_pip, map, open_saved, pocket, press_all, purse,
+  saved_game, stamps_on_map, stick_sailboat_by_keys,
 }
 
 with test_tabs
+
+test "a move in another tab empties this one's hand, and can't be undone from here" {
+  (first, second) = (open_tab("/"), open_tab("/"))
+  stick_sailboat_by_keys(first)
+  first.click(pocket(2))
+  second.click(pocket(2))
+  second.focus(map)
+  press_all(second, "right enter")
+  expect stamps_on_map(first) == 14 and first.count(css(".offer")) == 0
+  expect first.is_disabled("Undo") and second.is_enabled("Undo")
+}
+
+test "two tabs can't both mail the same piece" {
+  (first, second) = (open_tab("/"), open_tab("/"))
+  choose_river(first)
+  choose_river(second)
+  first.click("Send home")
+  expect stamps_on_map(second) == 9 and not second.is_visible(mail_to_pip)
+}
 
 fn save_unheard(tab: BrowserTab, newer: Game) {
   tab.store(:local, "game", json.encode(newer), is_heard: false)

@@ -1,3 +1,4 @@
+// How far Undo goes back.
 import test_tabs { BrowserTab, open_tab, wait }
 import ./rules/game { Game }
 import ./steps {

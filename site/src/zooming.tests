@@ -5,7 +5,7 @@ import ./rules/helpers { game_with_meadows }
 import ./devices { Pointer, is_within, open_phone }
 import ./steps {
   click_all, click_spots, map, open_saved, pocket, press_all, saved_game, scales, stamps_on_map,
-  stick_sailboat_by_keys, trace_through, view_of, whereabouts,
+  stick_sailboat_by_keys, trace_through, view_buttons, view_of, whereabouts,
 }
 
 with test_tabs
@@ -13,11 +13,6 @@ with test_tabs
 fn stamp_box(tab: BrowserTab, x: Int, y: Int) -> BoundingBox {
   tab.bounding_box(css(".land .stamp[transform='translate({x * 100}.0 {y * 100}.0)'] .meadow"))
 }
-
-const every_button = [
-  "Zoom in", "Look east", "Look south", "Look west", "Look north", "Zoom out", "Zoom in",
-  "Show all",
-]
 
 test "a finger or a mouse can zoom in on each corner of the sea, and choose its stamp" {
   set_time_limit(2m)
@@ -134,9 +129,9 @@ test "the stamp in hand, the chosen piece and an unfinished tear outlast every b
   tab.click(pocket(1))
   tab.click("Turn")
   (trail, piece) = (tab.count(css(".trail-end")), tab.texts(css(".loose text")))
-  for label in every_button.list() + ["plus", "=", "down down down down", "-", "0"] {
+  for label in view_buttons.list() + ["plus", "=", "down down down down", "-", "0"] {
     earlier = view_of(tab)
-    if every_button.has(label) { tab.click(label) } else { press_all(tab, label) }
+    if view_buttons.has(label) { tab.click(label) } else { press_all(tab, label) }
     expect view_of(tab) != earlier
     expect tab.name_of(css(".pocket[aria-pressed=true]")) == "2¢ sailboat, lake to the northeast"
     expect tab.count(css(".trail-end")) == trail and tab.texts(css(".loose text")) == piece
@@ -192,19 +187,6 @@ test "zooming in stops at a limit, and zooming out stops at the whole country" {
   expect view_of(tab) != whole
   tab.click("Zoom out")
   expect view_of(tab) == whole and tab.is_disabled("Look west")
-}
-
-test "a finger that rests on the map while the view moves neither tears nor chooses" {
-  set_time_limit(2m)
-  tab = open_tab("/")
-  slides = each(true, false)
-  for label in every_button {
-    tab.finger_down(css(".sea"), 400.0, 280.0)
-    tab.press_in(label, "enter")
-    if slides { tab.finger_move(css(".sea"), 420.0, 280.0) }
-    tab.finger_up()
-    expect tab.count(css(".loose, .trail")) == 0
-  }
 }
 
 test "no button hides any of the map, in any window" {
