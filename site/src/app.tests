@@ -1,6 +1,9 @@
 // The page as a whole: what it first draws, its shortcuts, and random use.
-import test_tabs { css, open_tab }
-import ./steps { press_all, scales, stamps_on_map, stick_sailboat_by_keys, whereabouts }
+import test_tabs { css, open_tab, wait }
+import ./steps {
+  click_spots, mail_and_return, mail_to_pip, press_all, purse, scales, stamps_on_map,
+  stick_sailboat, stick_sailboat_by_keys, trace_through, whereabouts,
+}
 
 with test_tabs
 
@@ -51,4 +54,20 @@ test "the shortcuts are off behind the help and the album" {
 test "random use never breaks the page" {
   set_time_limit(2m)
   open_tab("/").run_random_steps(60)
+}
+
+test "README's first game plays as it's shown" {
+  set_time_limit(2m)
+  tab = open_tab("/")
+  trace_through(tab, [(3, 4), (5, 4), (5, 6)])
+  expect scales(tab) == "3 stamps: 1 + 4 + 2 = 7¢"
+  mail_and_return(tab, mail_to_pip)
+  stick_sailboat(tab)
+  wait(1s)
+  click_spots(tab, [(5, 5), (6, 4), (7, 4), (6, 5), (7, 5)])
+  expect scales(tab) == "5 stamps: 2 + 3 + 5 + 1 + 2 = 13¢"
+  mail_and_return(tab, "Mail to Odile Marchand")
+  expect tab.is_visible("★ 6 of 54") and purse(tab) == "18¢"
+  tab.click("Album")
+  expect tab.texts(css(".ledger dd")) == ["18", "5", "8", "5"]
 }

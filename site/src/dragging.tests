@@ -27,6 +27,18 @@ test "a stamp can be dragged from the tray, and shows how it will lie" {
   expect tab.count(css(".offer, .carried")) == 0
 }
 
+test "a stamp that's let go over the letters stays in hand, and a click then sticks it" {
+  tab = open_tab("/")
+  tab.point_at(sailboat, 20.0, 20.0)
+  tab.pointer_down()
+  tab.point_at(css("#letter-0"), 50.0, 50.0)
+  tab.pointer_up()
+  expect stamps_on_map(tab) == 12 and tab.count(css(".offer")) == 6
+  expect tab.attribute(sailboat, "aria-pressed") == "true"
+  click_spots(tab, [(7, 5)])
+  expect newest_stamp(tab) == "(7, 5) 2¢ sailboat, lake to the northwest"
+}
+
 test "a drag that's interrupted sticks nothing" {
   tab = open_tab("/")
   tab.finger_down(sailboat, 20.0, 20.0)

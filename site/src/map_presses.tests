@@ -3,9 +3,25 @@ import test_tabs { BrowserTab, css, open_tab, wait }
 import ./rules/game { Game }
 import ./rules/helpers { spot }
 import ./devices { Pointer, open_phone }
-import ./steps { click_spots, map, open_saved, saved_land, scales, view_buttons, view_of, windmill }
+import ./steps {
+  click_spots, map, open_saved, point_to, saved_land, scales, view_buttons, view_of, windmill,
+}
 
 with test_tabs
+
+test "a press that slides a quarter of a stamp is a click, and a little more begins a tear" {
+  tab = open_tab("/")
+  point_to(tab, 5.4, 5.5)
+  tab.pointer_down()
+  point_to(tab, 5.65, 5.5)
+  tab.pointer_up()
+  expect scales(tab) == "1 stamp: 5¢"
+  point_to(tab, 4.4, 4.6)
+  tab.pointer_down()
+  point_to(tab, 4.75, 4.6)
+  tab.pointer_up()
+  expect tab.count(css(".loose")) == 0 and scales(tab).starts_with("Nothing is loose yet.")
+}
 
 test "a second finger doesn't disturb a tear, and a canceled touch isn't a tap" {
   tab = open_tab("/")

@@ -132,3 +132,14 @@ test "a stamp that touches only a corner fixes it" {
   expect tab.texts(css("#why-windmill")) == ["Needs 3 meadow corners"]
   expect tab.is_checked("none") and tab.is_disabled("Pay 11¢")
 }
+
+test "the form starts afresh after backing out" {
+  tab = open_tab("/")
+  design_for(tab, 7, 5)
+  tab.type("Face value", "9¢")
+  tab.type("southeast corner", "town")
+  expect tab.texts(css("#price")) == ["19¢"]
+  tab.click("Back out")
+  design_for(tab, 7, 5)
+  expect tab.texts(css("#price")) == ["11¢"] and shown(tab) == "1¢ stamp, lake to the northwest"
+}

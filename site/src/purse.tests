@@ -1,10 +1,11 @@
 // What the page says of the purse.
 import json
 import test_tabs { css, open_tab }
-import ./rules/helpers { game_with_15_cents }
+import ./rules/game { Game }
+import ./rules/helpers { game_with, game_with_15_cents }
 import ./steps {
-  before_the_purse, choose_river, click_spots, mail_and_return, mail_to_pip, open_saved_text, purse,
-  scales, stamps_on_map, stick_sailboat_by_keys,
+  before_the_purse, choose_river, click_spots, mail_and_return, mail_to_pip, open_saved,
+  open_saved_text, purse, scales, send_home, stamps_on_map, stick_sailboat_by_keys,
 }
 
 with test_tabs
@@ -42,4 +43,12 @@ test "a save that has spent more than it earned is set aside" {
     and scales(tab).contains("couldn't be read")
   stick_sailboat_by_keys(tab)
   expect tab.stored(:local, "game.unread") == overdrawn
+}
+
+test "once everyone has given three stars, no letter is waiting, and home still pays" {
+  tab = open_saved(game_with(Game(1).country.stamps, answered: 18, is_perfect: true))
+  expect tab.is_visible("★ 54 of 54") and purse(tab) == "162¢"
+  expect tab.is_visible("No letters today")
+  send_home(tab, [(5, 5)])
+  expect purse(tab) == "166¢"
 }

@@ -2,7 +2,7 @@
 import test_tabs { css, open_tab, wait }
 import ./steps {
   choose_river, click_spots, map, pocket, point_to, press_all, scales, stamps_on_map, trace_through,
-  whereabouts,
+  whereabouts, windmill,
 }
 
 with test_tabs
@@ -85,4 +85,15 @@ test "a loop round nine stamps and one round the middle stamp free the ring, in 
     and not whereabouts(tab).ends_with("inside the tear")
   point_to(tab, 5.5, 3.5)
   expect whereabouts(tab).ends_with("inside the tear")
+}
+
+test "the scales give the terms of the sum for up to 12 stamps" {
+  tab = open_tab("/")
+  tab.click(windmill)
+  click_spots(tab, [(5, 2)])
+  wait(1s)
+  trace_through(tab, [(3, 2), (8, 2), (8, 6), (3, 6), (3, 2)])
+  expect scales(tab) == "13 stamps: 30¢"
+  click_spots(tab, [(5, 2)])
+  expect scales(tab) == "12 stamps: 3 + 1 + 2 + 1 + 1 + 4 + 1 + 2 + 3 + 2 + 5 + 1 = 26¢"
 }

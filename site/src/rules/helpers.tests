@@ -22,13 +22,14 @@ pub fn meadow(serial: Int) -> Stamp {
 }
 
 // A game with this land, whose stamps are numbered from 0. Its first few letters have been
-// answered.
-pub fn game_with(land: [Placed], answered: Int = 0) -> Game {
+// answered, for one or two stars each, or for three if the answers were perfect.
+pub fn game_with(land: [Placed], answered: Int = 0, is_perfect: Bool = false) -> Game {
   album = List.filled_by(answered, number => {
-    sent = json.encode(Placed { spot: spot(0, 0), stamp: meadow(land.size + number) })
+    sent = Placed { spot: spot(0, 0), stamp: meadow(land.size + number) }
+    due = if is_perfect { sent.stamp.value } else { 1 }
     """
-      \{"block": \{"stamps": [{sent}]}, "to": \{"collector": {number}},
-      "due": 1, "grants_postscript": false}
+      \{"block": \{"stamps": [{json.encode(sent)}]}, "to": \{"collector": {number}},
+      "due": {due}, "grants_postscript": {is_perfect}}
       """
   })
 
