@@ -1,8 +1,9 @@
 import widgets/dialog
 import widgets/tabs
 import widgets/toasts
-import ./state/gestures
+import ./state/cursor
 import ./state/keys
+import ./state/layout
 import ./state/mailing
 import ./state/ordering
 import ./state/play
@@ -51,7 +52,7 @@ var room = Room.country
 // The focus was on a button that has gone, and a phone has been scrolled to the back of the album.
 fn show_map() {
   @room = :country
-  gestures.leave()  // An Enter that's still down mustn't choose the stamp under the cursor.
+  cursor.hide()  // An Enter that's still down mustn't choose the stamp under the cursor.
   Window.focus("map")
   Window.scroll("html", 0, 0)
 }
@@ -76,7 +77,7 @@ view Page() {
 }
 
 view Desk() {
-  <div class="desk" style.min-height="{gestures.least_desk_height}px">
+  <div class="desk" style.min-height="{layout.least_desk_height}px">
     <div class="workspace">
       <div class="chart"><CountryMap/><Helm/></div>
       <Scales/>

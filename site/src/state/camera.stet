@@ -1,12 +1,12 @@
 // The part of the sea that the map shows, which follows the country as it grows and shrinks, until
 // the player zooms.
-import page
 import ../art/frame { Frame }
-import ../art/point { Point }
 import ../art/zooming
 import ../rules/grid { Side, Spot }
+import ./cursor
 import ./gestures
 import ./hand
+import ./layout
 import ./ordering
 import ./play
 import ./tearing
@@ -47,7 +47,7 @@ task glide {
 }
 
 // Where the cursor can go without moving the view.
-pub fn in_view() -> Frame { @zoomed?.filling(map_size()) else @whole_country }
+pub fn in_view() -> Frame { @zoomed?.filling(layout.map_size()) else @whole_country }
 
 pub type Look = closer | wider | whole | toward(Side) | following(Spot)
 
@@ -75,31 +75,25 @@ pub fn look(how: Look) {
   gestures.interrupt()
 
   // Enter mustn't act on a spot that the view has left behind.
-  if gestures.cursor is some(spot) and not in_view().shows(spot) { gestures.leave() }
+  if cursor.current is some(spot) and not in_view().shows(spot) { cursor.hide() }
 }
 
 // Returns none for the whole country.
 fn frame_for(how: Look) -> Frame? {
   match how {
     :closer => {
-      closer = zooming.enlarged(@shown, zoom_step, map_size())
-      match gestures.cursor {
-        some(spot) if in_view().shows(spot) => zooming.reaching(closer, spot, map_size())
+      closer = zooming.enlarged(@shown, zoom_step, layout.map_size())
+      match cursor.current {
+        some(spot) if in_view().shows(spot) => zooming.reaching(closer, spot, layout.map_size())
         else => closer
       }
     }
     :wider => {
-      wider = zooming.enlarged(try @zoomed, 1.0 / zoom_step, map_size())
-      if zooming.is_closer(wider, @goal, map_size()) { wider } else { none }
+      wider = zooming.enlarged(try @zoomed, 1.0 / zoom_step, layout.map_size())
+      if zooming.is_closer(wider, @goal, layout.map_size()) { wider } else { none }
     }
     :whole => none
-    :toward(side) => zooming.nudged(try @zoomed, side, map_size())
-    :following(spot) => zooming.reaching(try @zoomed, spot, map_size())
+    :toward(side) => zooming.nudged(try @zoomed, side, layout.map_size())
+    :following(spot) => zooming.reaching(try @zoomed, spot, layout.map_size())
   }
-}
-
-// In pixels.
-fn map_size() -> Point {
-  box = page.rect("#map") else panic("the map isn't showing")
-  Point(box.width, box.height)
 }

@@ -4,8 +4,10 @@ import ../art/point { Point }
 import ../rules/game { Slot }
 import ../rules/grid { Spot }
 import ./camera
+import ./cursor
 import ./gestures
 import ./hand
+import ./layout
 
 // In pixels. A press that moves less than this is a click.
 const least_drag = 8.0
@@ -45,7 +47,7 @@ pub fn carry(slot: Slot, event: PointerEvent) {
     hand.pick_up(slot)
   }
 
-  @drag = Drag { slot, at, map: page.rect("#map") else panic("the map isn't showing") }
+  @drag = Drag { slot, at, map: layout.map_rect() }
 }
 
 // Returns whether this pointer was dragging a stamp.
@@ -60,7 +62,7 @@ pub fn drop(slot: Slot, event: PointerEvent) -> Bool {
 pub fn release(event: PointerEvent) {
   if @grips.swap_remove(event.id) is none { return }
   @drag = none
-  gestures.leave()
+  cursor.hide()
 }
 
 // For when a stamp in the tray has been replaced, so that its pointer's release won't be heard.

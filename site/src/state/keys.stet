@@ -2,6 +2,7 @@
 import widgets/shortcuts { Command }
 import ../rules/game { Slot }
 import ./camera { Look }
+import ./cursor
 import ./gestures
 import ./hand
 import ./ordering
@@ -41,7 +42,7 @@ pub fn press(event: KeyEvent) {
       hand.pick_up(slot)
       Window.focus("map")
     }
-    :turn => if hand.held is not none { hand.turn(gestures.cursor) }
+    :turn => if hand.held is not none { hand.turn(cursor.current) }
     :begin_order => ordering.begin()
     :let_go if ordering.is_picking => ordering.back_out()
     :let_go => if hand.held is none { tearing.mend() } else { hand.put_back() }

@@ -4,6 +4,7 @@ import ../art/point { Point, path_through, top_left }
 import ../rules/grid { Crossing, Spot, columns, rows }
 import ../rules/opening
 import ../state/camera
+import ../state/cursor
 import ../state/gestures
 import ../state/hand
 import ../state/mailing
@@ -44,12 +45,12 @@ pub view CountryMap() {
       on.click={gestures.click(event)}
       on.pointercancel={gestures.pointer_cancel(event)}
       on.pointerleave={gestures.pointer_leave(event)}
-      on.keydown.up.prevent={gestures.step(:north)}
-      on.keydown.right.prevent={gestures.step(:east)}
-      on.keydown.down.prevent={gestures.step(:south)}
-      on.keydown.left.prevent={gestures.step(:west)}
-      on.keydown.enter.prevent={gestures.choose(gestures.cursor)}
-      on.keydown.space.prevent={gestures.choose(gestures.cursor)}
+      on.keydown.up.prevent={cursor.step(:north)}
+      on.keydown.right.prevent={cursor.step(:east)}
+      on.keydown.down.prevent={cursor.step(:south)}
+      on.keydown.left.prevent={cursor.step(:west)}
+      on.keydown.enter.prevent={cursor.choose(cursor.current)}
+      on.keydown.space.prevent={cursor.choose(cursor.current)}
     >
       if tearing.needs_showing and hand.held is none and not ordering.is_picking { <Guide/> }
       if tearing.current.trail.size > 1 { <Trail trail={tearing.current.trail}/> }
@@ -57,11 +58,11 @@ pub view CountryMap() {
       if mailing.in_flight is some(parcel) {
         <g class="in-flight"><Sheet stamps={parcel.block.stamps}/></g>
       }
-      for spot in gestures.offers key (spot.x, spot.y) { <Offer spot={spot}/> }
-      if gestures.cursor is some(spot) { <Cursor spot={spot}/> }
+      for spot in cursor.offers key (spot.x, spot.y) { <Offer spot={spot}/> }
+      if cursor.current is some(spot) { <Cursor spot={spot}/> }
     </svg>
     <p id="whereabouts" class="sr-only" aria-live="polite">
-      if gestures.cursor is some(spot) {
+      if cursor.current is some(spot) {
         {words.spot_summary(play.current.country, spot, hand.offers.has(spot))}
         if ordering.offers.has(spot) { ", where a stamp can be ordered" }
         if tearing.current.piece.has(spot) { ", inside the tear" }
