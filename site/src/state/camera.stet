@@ -4,11 +4,11 @@ import ../art/frame { Frame }
 import ../art/zooming
 import ../rules/grid { Side, Spot }
 import ./cursor
-import ./gestures
 import ./hand
 import ./layout
 import ./ordering
 import ./play
+import ./pointers
 import ./tearing
 
 const glide_ms = 350.0
@@ -30,7 +30,7 @@ pub live can_zoom_in = @zoomed.map(zooming.can_enlarge) else true
 
 // It waits while the map is pressed, or the tear would run where the pointer never went.
 task glide {
-  run while not gestures.is_pressed
+  run while not pointers.is_map_pressed
   restart on @goal
 
   from = @whole_country
@@ -70,9 +70,7 @@ pub fn look(how: Look) {
   frame = frame_for(how)
   if frame == @zoomed { return }
   @zoomed = frame
-
-  // A pointer that's still down would seem to have been dragged as far as the map has moved.
-  gestures.interrupt()
+  pointers.interrupt_press(:view_moved)
 
   // Enter mustn't act on a spot that the view has left behind.
   if cursor.current is some(spot) and not in_view().shows(spot) { cursor.hide() }

@@ -1,17 +1,17 @@
 // The map's cursor, which a pointer or the arrow keys move, and what choosing its square does.
 import ../rules/grid { Side, Spot, all_spots }
 import ./camera
-import ./carrying
 import ./hand
 import ./ordering
 import ./play
+import ./pointers
 import ./tearing
 
 // The spot that the pointer is over, or that the arrow keys have reached.
 var pointed: Spot? = none
 
 // A stamp that's being dragged takes the cursor with it.
-pub live current = if carrying.drag is none { @pointed } else { carrying.spot }
+pub live current = if pointers.drag is none { @pointed } else { pointers.spot_under_drag }
 
 // The dotted squares.
 pub live offers = hand.offers + ordering.offers

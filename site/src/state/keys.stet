@@ -3,10 +3,10 @@ import widgets/shortcuts { Command }
 import ../rules/game { Slot }
 import ./camera { Look }
 import ./cursor
-import ./gestures
 import ./hand
 import ./ordering
 import ./play
+import ./pointers
 import ./tearing
 
 pub type Order = pick_up(Slot) | turn | begin_order | let_go | take_back | zoom(Look)
@@ -36,7 +36,7 @@ var listener = shortcuts.Listener()
 
 pub fn press(event: KeyEvent) {
   order = @listener.press(event, commands + synonyms) else return
-  gestures.interrupt()
+  pointers.interrupt_press(:shortcut_pressed)
   match order {
     :pick_up(slot) => {
       hand.pick_up(slot)

@@ -7,10 +7,10 @@ import ../rules/grid { Spot }
 import ../rules/post { Address, Parcel, Refusal }
 import ../rules/stamp { Placed }
 import ./camera
-import ./gestures
 import ./hand
 import ./mailing
 import ./ordering
+import ./pointers
 import ./tearing
 
 var first_game = new_game()
@@ -41,7 +41,7 @@ fn forget_moves() {
 }
 
 fn let_go() {
-  gestures.interrupt()
+  pointers.interrupt_press(:all_canceled)
   hand.put_back()
   ordering.back_out()
   tearing.mend()

@@ -5,24 +5,16 @@ import ../rules/grid { Crossing, Spot, columns, rows }
 import ../rules/opening
 import ../state/camera
 import ../state/cursor
-import ../state/gestures
 import ../state/hand
 import ../state/mailing
 import ../state/ordering
 import ../state/play
+import ../state/pointers
 import ../state/tearing
 import ./sheet { Sheet }
 import ./words
 
 pub view CountryMap() {
-  var was_clicked = false
-
-  // The map can appear under a double click that began on a button in the album.
-  fn drop_stray_click(event: PointerEvent) {
-    if event.click_count > 1 and not @was_clicked { gestures.interrupt() }
-    @was_clicked = true
-  }
-
   <div class="sea">
     // The land has a layer of its own, so that it isn't painted again whenever the pointer moves.
     <svg class="land" viewBox={camera.shown.view_box()} aria-hidden="true">
@@ -37,14 +29,14 @@ pub view CountryMap() {
       role="application"
       aria-label="Map. The arrow keys move, and Enter chooses."
       tabindex="0"
-      on.mount={gestures.interrupt()}
-      on.pointerdown={gestures.pointer_down(event)}
-      on.mousedown={drop_stray_click(event)}
-      on.pointermove={gestures.pointer_move(event)}
-      on.pointerup={gestures.pointer_up(event)}
-      on.click={gestures.click(event)}
-      on.pointercancel={gestures.pointer_cancel(event)}
-      on.pointerleave={gestures.pointer_leave(event)}
+      on.mount={pointers.map_appeared()}
+      on.pointerdown={pointers.down_on_map(event)}
+      on.mousedown={pointers.mouse_down_on_map(event)}
+      on.pointermove={pointers.move_on_map(event)}
+      on.pointerup={pointers.up_on_map(event)}
+      on.click={pointers.click_on_map(event)}
+      on.pointercancel={pointers.cancel_on_map(event)}
+      on.pointerleave={pointers.move_off_map(event)}
       on.keydown.up.prevent={cursor.step(:north)}
       on.keydown.right.prevent={cursor.step(:east)}
       on.keydown.down.prevent={cursor.step(:south)}

@@ -3,9 +3,9 @@ import icons { Icon }
 import ../rules/game { Slot }
 import ../rules/grid { Spot }
 import ../rules/stamp { Placed, Stamp }
-import ../state/carrying
 import ../state/hand
 import ../state/play
+import ../state/pointers
 import ./sheet { Specimen }
 import ./words
 
@@ -26,30 +26,23 @@ pub view Tray() {
 }
 
 view TrayStamp(slot: Slot, stamp: Stamp) {
-  var was_dragged = false
   live is_held = hand.slot == slot
   live shown = if @is_held { hand.held else stamp } else { stamp }
-
-  // A mouse's drag ends with a click too, by which time a key may have put the stamp back.
-  fn click(event: PointerEvent) {
-    is_by_key = event.click_count == 0
-    if is_by_key or not @was_dragged { hand.pick_up(slot) }
-  }
 
   <button
     class="plain pocket"
     aria-label={words.stamp_summary(@shown)}
     aria-pressed={@is_held}
-    on.mount={carrying.forget()}
-    on.click={click(event)}
-    on.pointerdown={carrying.grip(event)}
-    on.pointermove={carrying.carry(slot, event)}
-    on.pointerup={@was_dragged = carrying.drop(slot, event)}
-    on.pointercancel={carrying.release(event)}
+    on.mount={pointers.pocket_appeared(slot)}
+    on.click={pointers.click_on_pocket(slot, event)}
+    on.pointerdown={pointers.down_on_pocket(event)}
+    on.pointermove={pointers.move_on_pocket(slot, event)}
+    on.pointerup={pointers.up_on_pocket(slot, event)}
+    on.pointercancel={pointers.cancel_on_pocket(event)}
   >
     <Single stamp={@shown}/>
   </button>
-  if @is_held and carrying.drag is some(drag) and drag.slot == slot {
+  if @is_held and pointers.drag is some(drag) and drag.slot == slot {
     <div class="carried" style.left="{drag.at.x}px" style.top="{drag.at.y}px">
       <Single stamp={@shown}/>
     </div>
