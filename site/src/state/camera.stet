@@ -62,10 +62,10 @@ pub fn look(how: Look) {
   claim never uses tearing.allow_for
   claim never uses ordering.pick
 
-  // Reading the game counts as hearing of another tab's moves, which lets go of them all.
-  claim never uses hand.put_back except [play.forget_moves]
-  claim never uses tearing.mend except [play.forget_moves]
-  claim never uses ordering.back_out except [play.forget_moves]
+  // Reading the game counts as hearing of another tab's moves, which cancels them all.
+  claim never uses hand.put_back except [play.cancel_all_and_clear_undo]
+  claim never uses tearing.mend except [play.cancel_all_and_clear_undo]
+  claim never uses ordering.back_out except [play.cancel_all_and_clear_undo]
 
   frame = frame_for(how)
   if frame == @zoomed { return }

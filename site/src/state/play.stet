@@ -31,16 +31,18 @@ fn hear_of_change() {
     toasts.show("The country has changed in another tab, so nothing was ordered.", kind: :warning)
   }
 
-  forget_moves()
+  cancel_all_and_clear_undo()
 }
 
 // Once the game has been replaced, here or by another tab, Undo would erase the new one.
-fn forget_moves() {
+fn cancel_all_and_clear_undo() {
   @history.clear()
-  let_go()
+  cancel_all_in_progress()
 }
 
-fn let_go() {
+// Drops the press, the stamp in hand, the order, the tear and any reply that's on its way. The view
+// and Undo are kept.
+fn cancel_all_in_progress() {
   pointers.interrupt_press(:all_canceled)
   hand.put_back()
   ordering.back_out()
@@ -59,7 +61,7 @@ fn save(next: Game) -> Bool {
     newest = copy next
   }) catch Overtaken(_) {
     @saved.read_again()
-    forget_moves()
+    cancel_all_and_clear_undo()
     toasts.show("The country has changed in another tab, so that wasn't done.", kind: :warning)
     return false
   }
@@ -67,57 +69,58 @@ fn save(next: Game) -> Bool {
   true
 }
 
-pub fn stick(slot: Slot, turns: Int, spot: Spot) {
+// What a move does to the country, which decides how much of what's in progress can go on.
+type Effect = adds_a_stamp(Spot) | moves_a_piece
+
+// Tries a move on a copy of the game, saves it and records it for Undo. Returns false if the rules
+// refuse it, or another tab has moved first.
+fn make_move(effect: Effect, try_move: fn(edit Game) -> Bool) -> Bool {
   before = copy @current
   var next = copy before
-  if next.stick(slot, turns, spot) and save(next) {
-    @history.record(before)
-    tearing.allow_for(spot)
+  if not (try_move(edit next) and save(next)) { return false }
+  @history.record(before)
+  match effect {
+    :adds_a_stamp(spot) => tearing.allow_for(spot)
+    :moves_a_piece => cancel_all_in_progress()
   }
 
+  true
+}
+
+pub fn stick(slot: Slot, turns: Int, spot: Spot) {
+  _ = make_move(:adds_a_stamp(spot), next => next.stick(slot, turns, spot))
   hand.put_back()
 }
 
 pub fn order(placed: Placed) {
-  before = copy @current
-  var next = copy before
-  if next.order(placed) and save(next) {
-    @history.record(before)
-    tearing.allow_for(placed.spot)
-  }
+  _ = make_move(:adds_a_stamp(placed.spot), next => next.order(placed))
 }
 
 // Returns none if nothing was mailed.
 pub fn mail(piece: [Spot], to: Address) -> Parcel? {
-  before = copy @current
-  var next = copy before
-  next.mail(piece, to) catch Refusal(_) { return none }
-  if not save(next) { return none }
-  @history.record(before)
-  let_go()
-  next.album.last()
+  was_mailed = make_move(:moves_a_piece, next => {
+    next.mail(piece, to) catch Refusal(_) { return false }
+    true
+  })
+
+  if was_mailed { @current.album.last() } else { none }
 }
 
 // Returns false if it wasn't brought back. The piece is looked up afresh, since its place in the
 // album may have changed since its button was drawn.
 pub fn bring_back(parcel: Parcel) -> Bool {
-  before = copy @current
-  var next = copy before
-  index = before.album.find(parcel) else return false
-  if not (next.bring_back(index) and save(next)) { return false }
-  @history.record(before)
-  let_go()
-  true
+  index = @current.album.find(parcel) else return false
+  make_move(:moves_a_piece, next => next.bring_back(index))
 }
 
 pub fn take_back() {
   var earlier = copy @current
   if @history.undo(edit earlier) { _ = save(earlier) }
-  let_go()
+  cancel_all_in_progress()
 }
 
 pub fn start_over() {
   if not save(new_game()) { return }
-  forget_moves()
+  cancel_all_and_clear_undo()
   camera.look(:whole)
 }
