@@ -2,6 +2,8 @@
 import json { Json }
 import ./stamp { Placed }
 
+part proofs/block
+
 pub type Block { pub readonly stamps: List<Placed> }
   claim @stamps.size > 0
   claim is_chain(@stamps)
@@ -55,25 +57,6 @@ pub spec fn falls_apart(stamps: [Placed]) -> Bool {
       }
     }
   }
-}
-
-// No edge is shared between a stamp that's in `part` and one that isn't.
-spec fn is_loose(part: [Placed], block: Block) -> Bool {
-  every a in block.stamps {
-    every b in block.stamps {
-      if a.spot.touches(b.spot) { part.has(a) == part.has(b) }
-    }
-  }
-}
-
-// Whoever picks a block up by its first stamp lifts all of it.
-pub proof fn holds_together(block: Block, lifted: [Placed], index: Int) {
-  require lifted.has(block.stamps[0]) and is_loose(lifted, block)
-  require 0 <= index < block.stamps.size
-  claim every i in 0..=index { lifted.has(block.stamps[i]) }
-  decreases index
-
-  if index > 0 { holds_together(block, lifted, index - 1) }
 }
 
 // In cents.

@@ -1,5 +1,7 @@
 // The search that finds patches, routes and the pieces of a torn country.
 
+part proofs/clusters
+
 // Sorts the items into groups, within which each can be reached from any other by links.
 pub fn clusters<T: Copy + Equal>(items: [T], are_linked: fn(T, T) -> Bool) -> List<List<T>> {
   // No item is lost or copied.
@@ -78,19 +80,4 @@ pub spec fn share_nothing<T: Equal>(groups: [List<T>]) -> Bool {
       every item in groups[earlier] { not groups[later].has(item) }
     }
   }
-}
-
-proof fn new_group_shares_nothing<T: Copy + Equal>(
-  groups: [List<T>],
-  group: List<T>,
-  waiting: [T],
-  items: [T],
-) {
-  require items.all_distinct(it => it) and share_nothing(groups)
-  require is_permutation(groups.flat_map(it => it) + group + waiting, items)
-  claim share_nothing(groups + [group])
-
-  spec done = groups.flat_map(it => it)
-  spec all = done + group + waiting
-  permutation_distinct(all, items, it => it)
 }

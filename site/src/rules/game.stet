@@ -14,6 +14,8 @@ import ./printer
 import ./purse { best_stars, earnings, total_stars }
 import ./stamp { Placed, Stamp, agree }
 
+part proofs/game
+
 pub const tray_size = 5
 const desk_size = 3
 
@@ -122,10 +124,6 @@ pub fn Game.order(edit self, placed: Placed) -> Bool {
   true
 }
 
-proof fn next_serial_is_new(game: Game) {
-  claim copies(game.issued, game.tray, game.country, game.album) == 0
-}
-
 // The parcel that this tear would make, without mailing it.
 pub fn Game.weigh(self, tear: [Spot], to: Address) -> Parcel fails Refusal {
   wrap(@country.inside(tear), to)
@@ -166,12 +164,6 @@ pub fn Game.mail(edit self, tear: [Spot], to: Address) fails Refusal {
   proof purse.parcel_pays(old @album, sent, @album)
 }
 
-proof fn tearing_keeps(serial: Int, land: Country, tear: [Spot], torn: [Placed]) {
-  require is_permutation(torn, land.inside(tear))
-  claim copies_among(serial, land.stamps)
-    == copies_among(serial, land.outside(tear)) + copies_among(serial, torn)
-}
-
 // Returns a piece that was sent home to the country, given its place in the album. The purse is
 // worked out from the album, so it loses just what the piece paid. Returns false if it can't come.
 pub fn Game.bring_back(edit self, index: Int) -> Bool {
@@ -210,44 +202,6 @@ pub fn Game.bring_back(edit self, index: Int) -> Bool {
   proof purse.keepsake_refunds(old @album, index, @album)
   proof same_desk(old self, self)
   true
-}
-
-proof fn same_desk(a: Game, b: Game) {
-  require identical(a.scenes(), b.scenes())
-  require every number: LetterNumber { a.stars_from(number) == b.stars_from(number) }
-  claim a.desk() == b.desk()
-
-  filter_same(letter_numbers, it => a.stars_from(it) == 0, it => b.stars_from(it) == 0)
-  filter_same(
-    letter_numbers,
-    it => a.stars_from(it) < most_stars,
-    it => b.stars_from(it) < most_stars,
-  )
-}
-
-// The page never calls this. It's here for its claims: a piece that has just gone home can always
-// come back, and then no cent or stamp has been gained, lost or moved.
-pub fn there_and_back(before: Game, tear: [Spot]) -> Game? fails Refusal {
-  claim if succeeds { result is not none }
-  claim if succeeds and result is some(after) {
-    after.purse() == before.purse()
-      and after.album == before.album
-      and is_permutation(after.country.stamps, before.country.stamps)
-  }
-
-  var game = copy before
-  game.mail(tear, :home)
-  spec sent = game.album[game.album.size - 1]
-  proof purse.parcel_pays(before.album, sent, game.album)
-  prove every placed in sent.block.stamps {
-    before.country.stamps.has(placed) and tear.has(placed.spot)
-  }
-
-  prove every placed in sent.block.stamps {
-    every other in game.country.stamps { agree(placed, other) }
-  }
-
-  if game.bring_back(game.album.size - 1) { game } else { none }
 }
 
 pub fn Game.is_untouched(self) -> Bool {
