@@ -113,22 +113,43 @@ pub fn Tear.other_side(self, land: [Spot]) -> List<Spot> {
   torn.flatten().filter(spot => not @piece.has(spot))
 }
 
-// Loops free the outermost land that they enclose, so a loop within a loop leaves a hole. A tear
-// from coast to coast frees the side that it curls around, or the smaller side if it's straight.
+// If any land lies in a loop, the loops decide. Otherwise the tear has to run from coast to coast.
 fn freed_by(trail: [Crossing], land: [Spot]) -> List<Spot> {
   proved require follows_perforations(trail)
   claim is_torn_loose(result, trail, land)
 
   parts = parts_of(trail, land)
-  depths = depths_within(trail)
-  if land.map(spot => depths[spot]).filter(depth => depth > 0).min() is some(least) {
-    outermost = parts.filter(part => depths[part[0]] == least)
-    return land.filter(spot => outermost.any(part => part.has(spot)))
-  }
+  freed_by_loops(trail, land, parts) else freed_from_coast_to_coast(trail, land, parts)
+}
 
-  loose =
+// Loops free the outermost land that they enclose, so a loop within a loop leaves a hole. Returns
+// none if they enclose no land.
+fn freed_by_loops(trail: [Crossing], land: [Spot], parts: [List<Spot>]) -> List<Spot>? {
+  proved require every part in parts { is_torn_loose(part, trail, land) }
+  claim if result is some(piece) { is_torn_loose(piece, trail, land) }
+
+  depths = loop_depths(trail)
+  least = try land.map(spot => depths[spot]).filter(depth => depth > 0).min()
+  outermost = parts.filter(part => depths[part[0]] == least)
+  land.filter(spot => outermost.any(part => part.has(spot)))
+}
+
+// Of the parts that have been cut from other land, this is the one that the tear curls around most.
+// If there's nothing to choose between them, as with a straight tear, it's the smallest.
+fn freed_from_coast_to_coast(trail: [Crossing], land: [Spot], parts: [List<Spot>]) -> List<Spot> {
+  claim result.is_empty() or parts.has(result)
+
+  cut_off =
     parts.filter(part => land.any(spot => not part.has(spot) and part.any(it => it.touches(spot))))
-  loose.max_by(part => (within(trail, part).size * 100 / part.size, -part.size)) else []
+  cut_off.max_by(part => (percent_curled_around(trail, part), -part.size)) else []
+}
+
+// How much of the part would be inside the trail, if a straight line joined its ends. It's a share,
+// so that a large part doesn't win by its size, and it's rounded down to a whole percent.
+fn percent_curled_around(trail: [Crossing], part: [Spot]) -> Int {
+  outline = trail.map(crossing => Point.of(crossing))
+  inside = part.count(spot => encloses(outline, top_left(spot).plus(Point(50.0, 50.0))))
+  inside * 100 / part.size
 }
 
 // The islands, once they've been cut wherever the trail runs.
@@ -152,7 +173,7 @@ fn parts_of(trail: [Crossing], land: [Spot]) -> List<List<Spot>> {
 
 // A spot's depth is the fewest times that a path to it from beyond the sea has to cross the trail.
 // An edge counts once, however often and in whatever order it was traced.
-fn depths_within(trail: [Crossing]) -> Map<Spot, Int> {
+fn loop_depths(trail: [Crossing]) -> Map<Spot, Int> {
   var torn = Set<(Crossing, Crossing)>()
   for i in 1..trail.size {
     torn.add((trail[i - 1], trail[i]))
@@ -179,11 +200,6 @@ fn depths_within(trail: [Crossing]) -> Map<Spot, Int> {
   }
 
   depths
-}
-
-fn within(outline: [Crossing], spots: [Spot]) -> List<Spot> {
-  corners = outline.map(crossing => Point.of(crossing))
-  spots.filter(spot => encloses(corners, top_left(spot).plus(Point(50.0, 50.0))))
 }
 
 pub fn runs_between(trail: [Crossing], a: Spot, b: Spot) -> Bool {
