@@ -238,7 +238,7 @@ test "a piece takes in a new stamp just if it's stuck to it, and is otherwise ke
   if swaps { tear.swap_sides(spots_of(older)) }
   piece = squares_of(tear.piece)
   held = reach(stuck, tear, it => land.has(it)).keys().filter(it => it != stuck)
-  tear.allow_for(spot(stuck.0, stuck.1), spots_of(land))
+  tear.join_or_bridge(spot(stuck.0, stuck.1), spots_of(land))
   if piece.is_empty() { return }
   if not held.any(it => piece.has(it)) {
     expect squares_of(tear.piece) == piece
@@ -262,7 +262,7 @@ test "a stamp on any square by the piece lifts all that it links, unless it brid
   for stuck in around_piece.filter(it => not older.has(it) and Spot.at(it.0, it.1) is not none) {
     land = older + [stuck]
     var tear = copy before
-    tear.allow_for(spot(stuck.0, stuck.1), spots_of(land))
+    tear.join_or_bridge(spot(stuck.0, stuck.1), spots_of(land))
     held = reach(stuck, tear, it => land.has(it))
     expected = if not held.any(it => piece.has(it)) {
       piece

@@ -59,9 +59,9 @@ pub fn Tear.toggle(edit self, spot: Spot) {
 }
 
 // A stamp that has just been stuck to a traced piece joins it, with any islet that it links to it,
-// unless it fastens the piece to the land across the tear. A piece that was chosen stamp by stamp
-// stays as it is.
-pub fn Tear.allow_for(edit self, stuck: Spot, land: [Spot]) {
+// unless it bridges the tear by linking the piece to the land across it. A piece that was chosen
+// stamp by stamp stays as it is.
+pub fn Tear.join_or_bridge(edit self, stuck: Spot, land: [Spot]) {
   require land.has(stuck)
   spec was_loose = is_torn_loose(old @piece, old @trail, land.filter(spot => spot != stuck))
   claim @trail == old @trail
@@ -69,7 +69,8 @@ pub fn Tear.allow_for(edit self, stuck: Spot, land: [Spot]) {
 
   // Unless the tear is bridged, all of the piece stays lifted, with no more than it has to bring.
   claim every lifted: List<Spot> {
-    if not (old @piece).is_empty() and can_carry_on_as(old @piece, lifted, stuck, @trail, land) {
+    if not (old @piece).is_empty()
+        and lifts_without_bridging(old @piece, lifted, stuck, @trail, land) {
       (every a in old @piece { @piece.has(a) }) and every a in @piece { lifted.has(a) }
     }
   }
@@ -80,19 +81,22 @@ pub fn Tear.allow_for(edit self, stuck: Spot, land: [Spot]) {
     if a.touches(stuck) and not linked.has(a) { is_torn_between(@trail, a, stuck) }
   }
 
-  holds_piece = linked.any(spot => @piece.has(spot))
+  links_piece = linked.any(spot => @piece.has(spot))
   added = linked.filter(spot => not @piece.has(spot))
-  holds_far_side = added.any(spot => spot != stuck and @piece.any(it => it.touches(spot)))
-  if @piece.is_empty() or (holds_piece and holds_far_side) {
+  links_far_side = added.any(spot => spot != stuck and @piece.any(it => it.touches(spot)))
+  bridges_tear = links_piece and links_far_side
+  joins_piece = links_piece and not links_far_side
+  if @piece.is_empty() or bridges_tear {
     @piece = freed_by(@trail, land)
-  } else if holds_piece {
+  } else if joins_piece {
     @piece.extend(added)
   }
 }
 
-// These stamps include the piece, and come loose without any of the older land across the tear from
-// it. If the new stamp has bridged the tear, there are none that do.
-spec fn can_carry_on_as(
+// The lifted stamps are the piece and whatever has joined it. They come loose without any of the
+// older land across the tear from it. If the new stamp has bridged the tear, there are none that
+// do.
+spec fn lifts_without_bridging(
   piece: [Spot],
   lifted: [Spot],
   stuck: Spot,

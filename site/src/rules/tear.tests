@@ -84,7 +84,7 @@ test "stamps can be added to a traced piece, and taken out" {
 test "land that grows round the end of a tear holds the piece, until that's torn too" {
   var tear = traced([(2, 0), (2, 3)])
   grown = land + [spot(1, 3), spot(2, 3)]
-  tear.allow_for(spot(2, 3), grown)
+  tear.join_or_bridge(spot(2, 3), grown)
   expect tear.piece.is_empty()
   tear.trace(Crossing { x: 2, y: 4 }, grown)
   expect piece_of(tear) == [(2, 0), (2, 1), (2, 2), (2, 3)]
@@ -95,7 +95,7 @@ test "a stamp that links two headlands on one side of the tear doesn't bridge it
   var tear = Tear()
   for y in [0, 3] { tear.trace(Crossing { x: 1, y }, bay) }
   expect piece_of(tear) == [(1, 0)]
-  tear.allow_for(spot(1, 1), bay + [spot(1, 1)])
+  tear.join_or_bridge(spot(1, 1), bay + [spot(1, 1)])
   expect piece_of(tear) == [(1, 0), (1, 1), (1, 2), (2, 2)]
 }
 
@@ -103,8 +103,8 @@ test "a stamp that's stuck in an empty loop is loose, and one beside a clicked p
   grown = land + [spot(3, 0)]
   var looped = traced([(3, 0), (4, 0), (4, 1), (3, 1), (3, 0)]), clicked = Tear()
   clicked.toggle(spot(2, 0))
-  looped.allow_for(spot(3, 0), grown)
-  clicked.allow_for(spot(3, 0), grown)
+  looped.join_or_bridge(spot(3, 0), grown)
+  clicked.join_or_bridge(spot(3, 0), grown)
   expect piece_of(looped) == [(3, 0)] and piece_of(clicked) == [(2, 0)]
 }
 

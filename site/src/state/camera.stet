@@ -59,7 +59,7 @@ pub fn look(how: Look) {
   claim never uses tearing.trace_to
   claim never uses tearing.toggle
   claim never uses tearing.swap_sides
-  claim never uses tearing.allow_for
+  claim never uses tearing.join_or_bridge
   claim never uses ordering.pick
 
   // Reading the game counts as hearing of another tab's moves, which cancels them all.

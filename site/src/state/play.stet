@@ -80,7 +80,7 @@ fn make_move(effect: Effect, try_move: fn(edit Game) -> Bool) -> Bool {
   if not (try_move(edit next) and save(next)) { return false }
   @history.record(before)
   match effect {
-    :adds_a_stamp(spot) => tearing.allow_for(spot)
+    :adds_a_stamp(spot) => tearing.join_or_bridge(spot)
     :moves_a_piece => cancel_all_in_progress()
   }
 

@@ -30,7 +30,7 @@ pub fn trace_to(crossing: Crossing) {
   @current.trace(crossing, play.spots)
 }
 
-pub fn allow_for(stuck: Spot) { @current.allow_for(stuck, play.spots) }
+pub fn join_or_bridge(stuck: Spot) { @current.join_or_bridge(stuck, play.spots) }
 pub fn toggle(spot: Spot) { @current.toggle(spot) }
 pub fn swap_sides() { @current.swap_sides(play.spots) }
 pub fn mend() { @current = Tear() }
