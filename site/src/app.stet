@@ -76,6 +76,7 @@ view Page() {
   </div>
 }
 
+// All that the Country tab shows.
 view Desk() {
   <div class="desk" style.min-height="{layout.least_desk_height}px">
     <div class="workspace">

@@ -17,7 +17,7 @@ import ./stamp { Placed, Stamp, agree }
 part proofs/game
 
 pub const tray_size = 5
-const desk_size = 3
+const most_waiting = 3
 
 pub type Slot = Int where 0 <= it < tray_size
 
@@ -87,7 +87,8 @@ pub fn Game.stick(edit self, slot: Slot, turns: Int, spot: Spot) -> Bool {
   claim every other in 0..tray_size { other == slot or @tray[other] == (old @tray)[other] }
 
   proof next_serial_is_new(self)
-  wishes = @desk().flat_map(number => letters[number].wishes + [letters[number].postscript])
+  wishes =
+    @waiting_letters().flat_map(number => letters[number].wishes + [letters[number].postscript])
   if not @country.stick(Placed { spot, stamp: @tray[slot].turned(turns) }) { return false }
   var rng = random.stream(@seed, @issued)
   @tray[slot] = printer.design(@issued, @country, wishes, edit rng)
@@ -132,7 +133,12 @@ pub fn Game.weigh(self, tear: [Spot], to: Address) -> Parcel fails Refusal {
 pub fn Game.mail(edit self, tear: [Spot], to: Address) fails Refusal {
   // The verdict and the stars come from what's inside the tear, and from no other stamp.
   spec inside = old @country.stamps.filter(placed => tear.has(placed.spot))
-  spec is_awaited = if to is :collector(number) { (old @desk()).has(number) } else { true }
+  spec is_awaited = if to is :collector(number) {
+    (old @waiting_letters()).has(number)
+  } else {
+    true
+  }
+
   claim succeeds == (is_awaited and wrap(inside, to) returns _)
   claim if succeeds { @album == old @album + [wrap(inside, to)] }
   claim if succeeds {
@@ -190,7 +196,7 @@ pub fn Game.bring_back(edit self, index: Int) -> Bool {
   claim @scenes() == old @scenes()
   claim every number: LetterNumber { @stars_from(number) == old @stars_from(number) }
   claim @stars() == old @stars()
-  claim @desk() == old @desk()
+  claim @waiting_letters() == old @waiting_letters()
 
   parcel = @album[index]
   if parcel.to != :home or obstacle_to(parcel.block, @country, @purse()) is not none {
@@ -200,7 +206,7 @@ pub fn Game.bring_back(edit self, index: Int) -> Bool {
   @country.restore(parcel.block.stamps)
   _ = @album.remove(index)
   proof purse.keepsake_refunds(old @album, index, @album)
-  proof same_desk(old self, self)
+  proof same_letters_wait(old self, self)
   true
 }
 
@@ -211,13 +217,13 @@ pub fn Game.is_untouched(self) -> Bool {
 fn Game.is_open(self, to: Address) -> Bool {
   match to {
     :home => true
-    :collector(number) => @desk().has(number)
+    :collector(number) => @waiting_letters().has(number)
   }
 }
 
 // The letters that can be answered now. Once all have been, those short of stars come round again,
 // starting with whoever has waited longest.
-pub fn Game.desk(self) -> List<LetterNumber> {
+pub fn Game.waiting_letters(self) -> List<LetterNumber> {
   // A collector who has given three stars never writes again, and until all have, someone does.
   claim every number in result { @stars_from(number) < 3 }
   claim result.is_empty() == every number: LetterNumber { @stars_from(number) == 3 }
@@ -234,7 +240,7 @@ pub fn Game.desk(self) -> List<LetterNumber> {
     waiting.sort_by(number => scenes.find_last_where(it => it.to == :collector(number)) else 0)
   }
 
-  waiting.first_items(desk_size).list()
+  waiting.first_items(most_waiting).list()
 }
 
 fn Game.scenes(self) -> List<Parcel> { @album.filter(parcel => parcel.to != :home) }

@@ -4,9 +4,9 @@ const river = [Spot { x: 3, y: 4 }, Spot { x: 4, y: 4 }, Spot { x: 4, y: 5 }]
 
 test "the opening river goes to Pip, and the next letter arrives" {
   var game = Game(1)
-  expect game.desk() == [0, 1, 2]
+  expect game.waiting_letters() == [0, 1, 2]
   game.mail(river, :collector(0))
-  expect game.desk() == [1, 2, 3]
+  expect game.waiting_letters() == [1, 2, 3]
   expect (game.stars(), game.country.stamps.size, game.stamps_mailed()) == (3, 9, 3)
 }
 

@@ -98,7 +98,8 @@ test "late in a game, a piece that comes back leaves the scenes, the stars and t
   before = copy playing
   for index in 0..before.album.size {
     if playing.bring_back(index - returned) { returned += 1 }
-    expect playing.desk() == before.desk() and playing.stars() == before.stars()
+    expect playing.waiting_letters() == before.waiting_letters()
+      and playing.stars() == before.stars()
   }
 
   expect playing.album.filter(it => it.to != :home) == before.album.filter(it => it.to != :home)

@@ -45,7 +45,7 @@ fn is_accepted(stamps: [Placed], to: Address) -> Bool {
 
 fn find_answer(playing: Game) -> Answer? {
   pieces = likely_pieces(playing.country.stamps)
-  for number in playing.desk() {
+  for number in playing.waiting_letters() {
     to = Address.collector(number)
     piece = pieces.first_where(it => is_accepted(it, to)) else continue
     return Answer { piece: spots_of(whittled(piece, to)), to }
@@ -114,7 +114,8 @@ test "a collector's second scene joins the album, and only the better one counts
 
   // That collector is still short of stars, but has now waited the least.
   expect both.max() != 3
-  expect again.desk().size == 3 and not again.desk().any(number => latest.to == :collector(number))
+  expect again.waiting_letters().size == 3
+    and not again.waiting_letters().any(number => latest.to == :collector(number))
 }
 
 test "every letter can be answered, and then those short of stars come round again" {
@@ -122,6 +123,6 @@ test "every letter can be answered, and then those short of stars come round aga
   finished = played(u32(each(1..=3)), letter_count)
   expect finished.unanswered().is_empty()
   disappointed = finished.album.filter(parcel => parcel.stars() is 1 | 2).map(parcel => parcel.to)
-  expect finished.desk().map(number => Address.collector(number)) == disappointed[..3]
+  expect finished.waiting_letters().map(number => Address.collector(number)) == disappointed[..3]
   expect json.try_decode<Game>(json.encode(finished)) == finished
 }

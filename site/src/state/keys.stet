@@ -9,9 +9,9 @@ import ./play
 import ./pointers
 import ./tearing
 
-pub type Order = pick_up(Slot) | turn | begin_order | let_go | take_back | zoom(Look)
+pub type Shortcut = pick_up(Slot) | turn | begin_order | let_go | take_back | zoom(Look)
 
-pub const commands: List<Command<Order>> = [
+pub const commands: List<Command<Shortcut>> = [
   Command { id: :pick_up(0), label: "Pick up the first stamp", keys: "1" },
   Command { id: :pick_up(1), label: "Pick up the second", keys: "2" },
   Command { id: :pick_up(2), label: "Pick up the third", keys: "3" },
@@ -27,7 +27,7 @@ pub const commands: List<Command<Order>> = [
 ]
 
 // On many keyboards + is = with Shift, which "plus" doesn't match. The help leaves these out.
-const synonyms: List<Command<Order>> = [
+const synonyms: List<Command<Shortcut>> = [
   Command { id: :zoom(:closer), label: "Zoom in", keys: "shift+plus" },
   Command { id: :zoom(:closer), label: "Zoom in", keys: "=" },
 ]
@@ -35,9 +35,9 @@ const synonyms: List<Command<Order>> = [
 var listener = shortcuts.Listener()
 
 pub fn press(event: KeyEvent) {
-  order = @listener.press(event, commands + synonyms) else return
+  shortcut = @listener.press(event, commands + synonyms) else return
   pointers.interrupt_press(:shortcut_pressed)
-  match order {
+  match shortcut {
     :pick_up(slot) => {
       hand.pick_up(slot)
       Window.focus("map")

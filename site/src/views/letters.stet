@@ -18,7 +18,7 @@ table excuse(refusal: Refusal) -> Text {
 }
 
 pub view Letters() {
-  live waiting = play.current.desk()
+  live waiting = play.current.waiting_letters()
 
   <section class="letters" aria-label="Letters from collectors" tabindex="0">
     for number in @waiting { <Request number={number}/> }

@@ -11,10 +11,10 @@ proof fn tearing_keeps(serial: Int, land: Country, tear: [Spot], torn: [Placed])
     == copies_among(serial, land.outside(tear)) + copies_among(serial, torn)
 }
 
-proof fn same_desk(a: Game, b: Game) {
+proof fn same_letters_wait(a: Game, b: Game) {
   require identical(a.scenes(), b.scenes())
   require every number: LetterNumber { a.stars_from(number) == b.stars_from(number) }
-  claim a.desk() == b.desk()
+  claim a.waiting_letters() == b.waiting_letters()
 
   filter_same(letter_numbers, it => a.stars_from(it) == 0, it => b.stars_from(it) == 0)
   filter_same(
