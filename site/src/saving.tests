@@ -4,7 +4,6 @@ import test_tabs { BrowserTab, open_tab, wait }
 import ./rules/game { Game, Slot, tray_size }
 import ./rules/helpers { game_with_15_cents }
 import ./rules/order { fitted, price }
-import ./rules/printer { draft_at }
 import ./rules/stamp { Placed, Stamp }
 import ./steps {
   bring_back_button, choose_river, click_all, click_spots, design_for, mail_and_return, mail_to_pip,
@@ -116,7 +115,7 @@ fn play(session: [Turn], take expected: Game = Game(1)) {
         shore = before.country.shore()
         spot = shore[choice % shore.size]
         plain = Stamp { serial: before.issued, value: 1, corners: [:meadow; 4], sides: [:blank; 4] }
-        ordered = Placed { spot, stamp: fitted(plain, draft_at(before.country, spot)) }
+        ordered = Placed { spot, stamp: fitted(plain, before.country.settled_at(spot)) }
         design_for(tab, spot.x, spot.y)
         pay = "Pay {price(ordered.stamp)}¢"
         if expected.order(ordered) {

@@ -1,7 +1,7 @@
 // The country is the stamps that have been stuck down and not yet torn off.
 import json { Json }
-import ./grid { Spot, all_spots }
-import ./stamp { Placed, Stamp, agree }
+import ./grid { Corner, Side, Spot, all_spots }
+import ./stamp { Placed, Stamp, Terrain, Way, agree }
 
 pub type Country { pub readonly stamps: List<Placed> }
   // The picture is continuous, and no stamp lies on another.
@@ -24,6 +24,26 @@ pub fn Country.shore(self) -> List<Spot> { all_spots.filter(spot => @is_shore(sp
 
 pub fn Country.is_continued_by(self, placed: Placed) -> Bool {
   @stamps.all(other => agree(placed, other))
+}
+
+// What the stamps around a spot have fixed for it, with none for whatever is still free.
+pub data Settled { corners: [Terrain?; 4] = [none; 4], sides: [Way?; 4] = [none; 4] }
+
+pub fn Country.settled_at(self, spot: Spot) -> Settled {
+  var settled = Settled {}
+  for other in @stamps {
+    if (other.spot.x - spot.x).abs() > 1 or (other.spot.y - spot.y).abs() > 1 { continue }
+    for i, corner in Corner.all {
+      shared = Corner.all.first_where(it => other.spot.crossing(it) == spot.crossing(corner))
+      if shared is some(theirs) { settled.corners[i] = other.stamp.terrain(theirs) }
+    }
+
+    for i, side in Side.all {
+      if spot.beyond(side) == other.spot { settled.sides[i] = other.stamp.way(side.opposite()) }
+    }
+  }
+
+  settled
 }
 
 // The fewest quarter turns after which the stamp continues the picture at this spot, if any do.

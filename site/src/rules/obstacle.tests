@@ -2,7 +2,6 @@ import json
 import ./game { Game }
 import ./helpers { game_with, game_with_15_cents, spot, spots }
 import ./order { fitted }
-import ./printer { draft_at }
 import ./robot
 import ./sketch { sketch }
 import ./stamp { Stamp }
@@ -18,7 +17,11 @@ fn in_order(stamps: [Placed]) -> List<Placed> { stamps.sorted_by(placed => place
 
 fn buy(edit playing: Game, x: Int, y: Int) -> Placed {
   wanted = Stamp { serial: playing.issued, value: 1, corners: [:meadow; 4], sides: [:blank; 4] }
-  placed = Placed { spot: spot(x, y), stamp: fitted(wanted, draft_at(playing.country, spot(x, y))) }
+  placed = Placed {
+    spot: spot(x, y),
+    stamp: fitted(wanted, playing.country.settled_at(spot(x, y))),
+  }
+
   expect playing.order(placed)
   placed
 }

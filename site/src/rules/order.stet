@@ -1,7 +1,7 @@
 // Which stamps the printer will make to order, and for how much.
+import ./country { Settled }
 import ./grid { Side }
 import ./landmarks { is_crossing, suits }
-import ./printer { Draft }
 import ./stamp { Stamp }
 
 pub const base_price = 10
@@ -30,7 +30,7 @@ pub fn is_wet(stamp: Stamp, side: Side) -> Bool {
 
 // The stamp that the player's choices come to. What's settled comes first, then the corners, the
 // sides and the landmark, and each gives way to those before it.
-pub fn fitted(wanted: Stamp, settled: Draft) -> Stamp {
+pub fn fitted(wanted: Stamp, settled: Settled) -> Stamp {
   claim result.serial == wanted.serial and result.value == wanted.value
   claim keeps_to(result, settled)
 
@@ -56,7 +56,7 @@ pub fn fitted(wanted: Stamp, settled: Draft) -> Stamp {
   stamp
 }
 
-spec fn keeps_to(stamp: Stamp, settled: Draft) -> Bool {
+spec fn keeps_to(stamp: Stamp, settled: Settled) -> Bool {
   every i in 0..4 {
     (settled.corners[i] is none or settled.corners[i] == stamp.corners[i])
       and (settled.sides[i] is none or settled.sides[i] == stamp.sides[i])

@@ -2,7 +2,6 @@ import json
 import random
 import ./game { Game }
 import ./helpers { game_with_15_cents, spot, spots }
-import ./printer { draft_at }
 import ./sketch { sketch }
 import ./stamp { FaceValue, Placed }
 
@@ -77,7 +76,7 @@ test "a crossing has to have its bridge, and no way leaves beside a lake" {
 test "a stamp that touches only a corner settles it, and its lake keeps two sides plain" {
   var playing = Game(1)
   playing.mail(spots([(6, 3), (6, 4), (6, 5)]), :home)
-  settled = draft_at(playing.country, spot(6, 5))
+  settled = playing.country.settled_at(spot(6, 5))
   expect settled.corners == [:meadow, :lake, none, :meadow]
   expect settled.sides == [none, none, none, :blank]
   rivers = Stamp { serial: 17, value: 1, corners: [:town; 4], sides: [:river; 4] }
@@ -97,7 +96,7 @@ test "any choices fit any square, and just what would break the picture is fixed
   var rng = random.new(seed), land = Game(1).country
   for wanted in choices {
     square = rng.choice(land.shore()) else panic("the sea isn't full")
-    settled = draft_at(land, square)
+    settled = land.settled_at(square)
     made = fitted(wanted, settled)
     for i in 0..4 {
       var other_corner = copy made, other_side = copy made

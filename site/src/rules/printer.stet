@@ -1,14 +1,14 @@
 // The printer designs each new stamp to fit some spot on the shore. It favors spots where something
 // is unfinished, and subjects that the collectors are asking for.
 import random { Rng }
-import ./country { Country }
-import ./grid { Corner, Side, Spot }
+import ./country { Country, Settled }
+import ./grid { Corner, Side }
 import ./landmarks { suits }
 import ./stamp { FaceValue, Landmark, Stamp, Terrain, Way }
 import ./wish { Wish }
 
 // A design in progress, with none for whatever hasn't been decided.
-pub data Draft { corners: [Terrain?; 4] = [none; 4], sides: [Way?; 4] = [none; 4] }
+type Draft { corners: [Terrain?; 4] = [none; 4], sides: [Way?; 4] = [none; 4] }
 
 // A subject is listed once more for each wish that names it, which makes it likelier to be picked.
 type Demand {
@@ -52,32 +52,18 @@ fn demand_from(wishes: [Wish]) -> Demand {
 fn pick<T: Copy>(choices: [T], edit rng: Rng) -> T { choices[rng.below(choices.size)] }
 
 fn choose_draft(land: Country, demand: Demand, edit rng: Rng) -> Draft {
-  drafts = land.shore().map(spot => draft_at(land, spot))
+  drafts = land.shore().map(spot => Draft.from(land.settled_at(spot)))
   index = rng.weighted(drafts.map(draft => draft.urgency(demand))) else return Draft {}
   drafts[index]
+}
+
+fn Draft.from(settled: Settled) -> Draft {
+  Draft { corners: settled.corners, sides: settled.sides }
 }
 
 fn Draft.urgency(self, demand: Demand) -> F64 {
   if @terrains().any(terrain => demand.vast.has(terrain)) { return 9.0 }
   if @has_loose_ends() { 3.0 } else { 1.0 }
-}
-
-// What the stamps around a spot have already decided for it.
-pub fn draft_at(land: Country, spot: Spot) -> Draft {
-  var draft = Draft {}
-  for other in land.stamps {
-    if (other.spot.x - spot.x).abs() > 1 or (other.spot.y - spot.y).abs() > 1 { continue }
-    for i, corner in Corner.all {
-      shared = Corner.all.first_where(it => other.spot.crossing(it) == spot.crossing(corner))
-      if shared is some(theirs) { draft.corners[i] = other.stamp.terrain(theirs) }
-    }
-
-    for i, side in Side.all {
-      if spot.beyond(side) == other.spot { draft.sides[i] = other.stamp.way(side.opposite()) }
-    }
-  }
-
-  draft
 }
 
 fn Draft.terrains(self) -> List<Terrain> {

@@ -1,13 +1,13 @@
 // The fields of the order form. They change the stamp that's wanted, and show what it comes to.
+import ../rules/country { Settled }
 import ../rules/grid { Corner, Side }
 import ../rules/landmarks { Need, is_crossing, unmet_need }
 import ../rules/order { is_wet }
-import ../rules/printer { Draft }
 import ../rules/stamp { Landmark, Stamp, Terrain, Way }
 
 const fixed = "Fixed by a neighbor"
 
-pub view Choices(edit wanted: Stamp, shown: Stamp, settled: Draft) {
+pub view Choices(edit wanted: Stamp, shown: Stamp, settled: Settled) {
   <div class="choices">
     <div class="compass">
       <CornerField corner={:northwest} wanted={edit @wanted} shown={shown} settled={settled}/>
@@ -34,7 +34,7 @@ pub view Choices(edit wanted: Stamp, shown: Stamp, settled: Draft) {
   </div>
 }
 
-view CornerField(corner: Corner, edit wanted: Stamp, shown: Stamp, settled: Draft) {
+view CornerField(corner: Corner, edit wanted: Stamp, shown: Stamp, settled: Settled) {
   is_settled = settled.corners[Int(corner)] is not none
 
   <Field place={corner.name} excuse={if is_settled { fixed } else { "" }}>
@@ -50,7 +50,7 @@ view CornerField(corner: Corner, edit wanted: Stamp, shown: Stamp, settled: Draf
   </Field>
 }
 
-view SideField(side: Side, edit wanted: Stamp, shown: Stamp, settled: Draft) {
+view SideField(side: Side, edit wanted: Stamp, shown: Stamp, settled: Settled) {
   excuse = if settled.sides[Int(side)] is not none {
     fixed
   } else if is_wet(shown, side) {

@@ -4,7 +4,6 @@ import ../art/frame { Frame }
 import ../art/outline { squares }
 import ../rules/grid { Spot }
 import ../rules/order { base_price, fitted, is_allowed, landmark_price, price }
-import ../rules/printer { draft_at }
 import ../rules/stamp { Placed, Stamp }
 import ../state/ordering
 import ../state/play
@@ -22,7 +21,7 @@ pub view Designer(spot: Spot) {
     sides: [:blank; 4],
   }
 
-  live settled = draft_at(play.current.country, spot)
+  live settled = play.current.country.settled_at(spot)
   live placed = Placed { spot, stamp: fitted(@wanted, @settled) }
   live cost = price(@placed.stamp)
 
