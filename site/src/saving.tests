@@ -114,7 +114,7 @@ fn play(session: [Turn], take expected: Game = Game(1)) {
       :order(choice) => {
         shore = before.country.shore()
         spot = shore[choice % shore.size]
-        plain = Stamp { serial: before.issued, value: 1, corners: [:meadow; 4], sides: [:blank; 4] }
+        plain = Stamp.meadow(before.issued)
         ordered = Placed { spot, stamp: fitted(plain, before.country.settled_at(spot)) }
         design_for(tab, spot.x, spot.y)
         pay = "Pay {price(ordered.stamp)}¢"

@@ -23,14 +23,7 @@ test "the face value never crowds out the landmark" (stamp: Stamp) {
 
 // Corners are numbered from 0 to 255, and sides from 0 to 80.
 fn design(corners: Int, sides: Int, landmark: Landmark?) -> Stamp {
-  var stamp = Stamp {
-    serial: corners * 81 + sides,
-    value: 9,
-    corners: [:meadow; 4],
-    sides: [:blank; 4],
-    landmark,
-  }
-
+  var stamp = Stamp { ..Stamp.meadow(corners * 81 + sides, value: 9), landmark }
   for i in 0..4 {
     stamp.corners[i] = Terrain.all[corners / Int(4).pow(i) % 4]
     stamp.sides[i] = Way.all[sides / Int(3).pow(i) % 3]

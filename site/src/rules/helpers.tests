@@ -17,9 +17,7 @@ pub fn country_of(drawing: Str) -> Country {
   land
 }
 
-pub fn meadow(serial: Int) -> Stamp {
-  Stamp { serial, value: 1 + serial % 9, corners: [:meadow; 4], sides: [:blank; 4] }
-}
+pub fn meadow(serial: Int) -> Stamp { Stamp.meadow(serial, value: 1 + serial % 9) }
 
 // A game with this land, whose stamps are numbered from 0. Its first few letters have been
 // answered, for one or two stars each, or for three if the answers were perfect.

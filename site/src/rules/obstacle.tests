@@ -16,7 +16,7 @@ fn refusal(playing: Game, index: Int) -> Obstacle? {
 fn in_order(stamps: [Placed]) -> List<Placed> { stamps.sorted_by(placed => placed.stamp.serial) }
 
 fn buy(edit playing: Game, x: Int, y: Int) -> Placed {
-  wanted = Stamp { serial: playing.issued, value: 1, corners: [:meadow; 4], sides: [:blank; 4] }
+  wanted = Stamp.meadow(playing.issued)
   placed = Placed {
     spot: spot(x, y),
     stamp: fitted(wanted, playing.country.settled_at(spot(x, y))),

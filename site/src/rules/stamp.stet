@@ -34,6 +34,11 @@ pub data Stamp is Json {
 
 pub data Placed is Json { spot: Spot, stamp: Stamp }
 
+// Nothing but meadow, with no river, railway or landmark.
+pub fn Stamp.meadow(serial: Int, value: FaceValue = 1) -> Stamp {
+  Stamp { serial, value, corners: [:meadow; 4], sides: [:blank; 4] }
+}
+
 pub fn Stamp.terrain(self, corner: Corner) -> Terrain { @corners[Int(corner)] }
 pub fn Stamp.way(self, side: Side) -> Way { @sides[Int(side)] }
 pub fn Stamp.exits(self, way: Way) -> List<Side> { Side.all.filter(side => @way(side) == way) }

@@ -17,6 +17,11 @@ test "a sketch gives each stamp its corners, sides, value and landmark" {
   }
 }
 
+test "a meadow has nothing on it, and is worth 1¢ unless it's given a value" {
+  expect Stamp.meadow(0) == sketch(".   .\n  1\n.   .")[0].stamp
+  expect Stamp.meadow(0, value: 7) == sketch(".   .\n  7\n.   .")[0].stamp
+}
+
 test "a quarter turn is clockwise" {
   turned = pair[0].stamp.turned(1)
   expect turned.terrain(:northeast) == :forest and turned.terrain(:northwest) == :town

@@ -14,13 +14,7 @@ import ./words
 pub view Designer(spot: Spot) {
   // A choice that has had to give way is remembered, since the arrow keys pass through lake on the
   // way to town. The serial number scatters the scenery, so it has to be the one that's issued.
-  var wanted = Stamp {
-    serial: play.current.issued,
-    value: 1,
-    corners: [:meadow; 4],
-    sides: [:blank; 4],
-  }
-
+  var wanted = Stamp.meadow(play.current.issued)
   live settled = play.current.country.settled_at(spot)
   live placed = Placed { spot, stamp: fitted(@wanted, @settled) }
   live cost = price(@placed.stamp)
