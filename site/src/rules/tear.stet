@@ -93,9 +93,8 @@ pub fn Tear.join_or_bridge(edit self, stuck: Spot, land: [Spot]) {
   }
 }
 
-// The lifted stamps are the piece and whatever has joined it. They come loose without any of the
-// older land across the tear from it. If the new stamp has bridged the tear, there are none that
-// do.
+// The lifted stamps include the piece, and come loose without any of the older land across the tear
+// from it. If the new stamp has bridged the tear, there are none that do.
 spec fn lifts_without_bridging(
   piece: [Spot],
   lifted: [Spot],
